@@ -1,0 +1,16 @@
+# Notes
+
+## Open questions about the spec
+- **Is an exempt person still charged?** Taken as yes. The spec charges "everyone present", so an exemption only excuses someone from serving. Leave a guest who shouldn't be charged off the list.
+- **Does a volunteer replace the recommendation?** Taken as no, since the first recommendation is "always" the able attendee who is furthest behind. A choice says both who is recommended and who serves once volunteers have stepped in.
+- **How do several servers share the credit?** Equally, whatever each can carry. The burden is that of the whole occasion, so a caller who counts two cars as two turns records a burden of 2.
+- **What is a settlement?** Taken as payments, in the burden's unit, that bring the leaver to zero. It's only a suggestion until the caller records them.
+
+## Rules that must always hold
+1. The standings add up to exactly zero.
+2. Everyone present is charged the same exact share, and those who served are credited with the whole burden.
+3. Missing an occasion never changes my standing.
+4. The first recommendation is an able attendee who is furthest behind. More are added only while the group can't be carried, and I'm never picked while I'm exempt or away.
+5. Correcting an old record gives the same standings as recording it correctly in the first place.
+6. A suggested settlement brings the leaver to exactly zero, and pushes nobody past zero.
+7. A call that's refused changes nothing, and no record is counted twice.

@@ -1,0 +1,3 @@
+// Picks who takes a shared chore when attendance varies, and tracks exact fractions of turns owed.
+
+pub module
