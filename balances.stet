@@ -1,0 +1,133 @@
+// Everyone's running total, kept over one shared denominator so that adding to it needs no gcd.
+
+import big { Integer }
+import ./fraction { Fraction, divide_exactly, ratio }
+
+// A turn is cut into `scale` equal parts, and each balance is a whole number of those.
+pub type Balances { pub readonly scale: Integer, parts: Map<Text, Integer> }
+  claim @scale.value() > 0
+  claim @parts.values().sum(balance => balance.value()) == 0
+
+pub fn Balances.new() -> Balances {
+  claim every name: Text { result.of(name) == 0 }
+
+  Balances { scale: Integer.from_int(1), parts: Map() }
+}
+
+// Returns a person's balance in parts, which is zero for a stranger.
+pub fn Balances.get(self, name: Str) -> Integer {
+  claim result.value() == @of(name)
+
+  @parts.get(name) else Integer.from_int(0)
+}
+
+// Returns a person's balance in turns.
+pub fn Balances.turns(self, name: Str) -> Fraction {
+  claim result.is_ratio(@of(name), @scale.value())
+
+  ratio(@get(name), @scale)
+}
+
+// Cuts the parts finer, until a turn can be shared evenly in this many ways. Nobody's balance
+// changes in value.
+pub fn Balances.refine(edit self, ways: Integer) {
+  proved require ways.value() > 0
+
+  claim @scale.value() % ways.value() == 0
+  claim @refines(old self)
+
+  common = @scale.magnitude.gcd(ways.magnitude).to_integer()
+  factor = divide_exactly(ways, common)
+  rest = divide_exactly(@scale, common)
+  finer = rest.mul(ways)  // This is the least common multiple.
+  prove finer.value() == @scale.value() * factor.value()
+  proof division_is_unique(finer.value(), ways.value(), rest.value(), 0)
+  proof division_is_unique(finer.value(), @scale.value(), factor.value(), 0)
+  if factor.to_int() == 1 { return }
+  multiply_each(edit @parts, factor)
+  @scale = finer
+}
+
+// Takes `charge` parts from each of one group, and gives `credit` parts to each of another.
+pub fn Balances.transfer(
+  edit self,
+  charged: [Text],
+  charge: Integer,
+  credited: [Text],
+  credit: Integer,
+) {
+  proved require charged.size * charge.value() == credited.size * credit.value()
+
+  claim @scale == old @scale
+
+  claim every name: Text {
+    @of(name)
+      == (old self).of(name)
+        + credited.count_of(name) * credit.value()
+        - charged.count_of(name) * charge.value()
+  }
+
+  add_to_each(edit @parts, charged, charge.neg())
+  add_to_each(edit @parts, credited, credit)
+}
+
+fn multiply_each(edit parts: Map<Text, Integer>, factor: Integer) {
+  claim total(parts) == total(old parts) * factor.value()
+  claim every name: Text {
+    balance_in(parts, name) == balance_in(old parts, name) * factor.value()
+  }
+
+  for _, edit balance in parts { balance = balance.mul(factor) }
+  prove parts.values().size == (old parts).values().size
+  prove every i, balance in parts.values() {
+    balance.value() == (old parts).values()[i].value() * factor.value()
+  }
+
+  proof scaled_total(parts.values(), (old parts).values(), factor.value())
+}
+
+fn add_to_each(edit parts: Map<Text, Integer>, names: [Text], amount: Integer) {
+  claim total(parts) == total(old parts) + names.size * amount.value()
+
+  claim every name: Text {
+    balance_in(parts, name) == balance_in(old parts, name) + names.count_of(name) * amount.value()
+  }
+
+  for at, name in names {
+    invariant total(parts) == total(old parts) + at * amount.value()
+
+    invariant every other: Text {
+      balance_in(parts, other)
+        == balance_in(old parts, other) + names[..at].count_of(other) * amount.value()
+    }
+
+    parts[name] = if parts.get(name) is some(balance) { balance.add(amount) } else { amount }
+  }
+}
+
+// A person's balance in parts.
+pub spec fn Balances.of(self, name: Str) -> Int { balance_in(@parts, name) }
+
+// Whether these are the same balances as `coarser`, with each of its parts cut into equal pieces.
+pub spec fn Balances.refines(self, coarser: Balances) -> Bool {
+  factor = @scale.value() / coarser.scale.value()
+  @scale.value() == coarser.scale.value() * factor
+    and every name: Text { @of(name) == coarser.of(name) * factor }
+}
+
+spec fn balance_in(parts: Map<Text, Integer>, name: Str) -> Int {
+  if parts.get(name) is some(balance) { balance.value() } else { 0 }
+}
+
+spec fn total(parts: Map<Text, Integer>) -> Int { parts.values().sum(balance => balance.value()) }
+
+proof fn scaled_total(scaled: [Integer], plain: [Integer], factor: Int) {
+  require scaled.size == plain.size
+  require every i, balance in scaled { balance.value() == plain[i].value() * factor }
+
+  claim scaled.sum(balance => balance.value()) == plain.sum(balance => balance.value()) * factor
+
+  if scaled.size > 0 {
+    scaled_total(scaled[..scaled.size - 1], plain[..plain.size - 1], factor)
+  }
+}

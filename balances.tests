@@ -1,0 +1,17 @@
+fn whole(n: Int) -> Integer { Integer.from_int(n) }
+
+test "cutting the parts finer changes nobody's balance" {
+  var balances = Balances.new()
+  balances.refine(whole(4))
+  balances.transfer(["Ann", "Bob"], whole(1), ["Ann"], whole(2))
+  balances.refine(whole(each(1, 2, 3, 6)))
+  expect balances.turns("Ann") == Fraction(1, 4)
+  expect balances.turns("Bob") == Fraction(-1, 4)
+  expect balances.turns("Cy") == Fraction(0)
+}
+
+test "the parts are no finer than they have to be" {
+  var balances = Balances.new()
+  for ways in [4, 6, 4, 3, 12] { balances.refine(whole(ways)) }
+  expect balances.scale == whole(12)
+}
