@@ -1,0 +1,95 @@
+// What a caller records, and the reasons why it may be refused.
+
+// A volunteer is able to serve, and has offered to. Someone who's exempt isn't asked to serve, but
+// is charged like everyone else.
+pub type Role = able | volunteer | exempt
+
+// How many people someone can carry, counting themselves.
+pub type Capacity = Int where it >= 1
+
+// Someone with no capacity given can carry a group of any size.
+pub data Attendee { name: Text, role: Role = :able, capacity: Capacity? = none }
+
+// The burden is that of the whole occasion, in any unit: turns, kilometers or cents. The attendees
+// share its cost equally, and the servers share the credit equally.
+pub data Occasion { attendees: List<Attendee>, servers: List<Text>, burden: Int = 1 }
+
+pub type Entry = occasion(Occasion)
+
+pub type Problem =
+  | listed_twice(Text)
+  | nobody_served
+  | absent_server(Text)
+  | negative_burden
+  | id_in_use(Text)
+
+pub Problem is Shown {
+  fn text(self) -> Text {
+    match self {
+      :listed_twice(name) => "{name} is listed twice"
+      :nobody_served => "nobody is listed as having served"
+      :absent_server(name) => "{name} served, but isn't among the attendees"
+      :negative_burden => "the burden is negative"
+      :id_in_use(id) => "there's already a record called {id}"
+    }
+  }
+}
+
+pub fn Occasion.names(self) -> List<Text> { @attendees.map(attendee => attendee.name) }
+
+// Fails if the entry can't be recorded. A record says what happened, so any attendee may have
+// served, whatever their role and capacity.
+pub fn Entry.check(self) fails Problem {
+  claim succeeds == @is_valid()
+
+  match self {
+    :occasion(occasion) => {
+      present = distinct(occasion.names())
+      _ = distinct(occasion.servers)
+      if occasion.servers.is_empty() { fail :nobody_served }
+      for name in occasion.servers {
+        if not present.has(name) { fail :absent_server(name) }
+      }
+
+      if occasion.burden < 0 { fail :negative_burden }
+    }
+  }
+}
+
+// Returns the names as a set, and fails if any is listed twice.
+pub fn distinct(names: [Text]) -> Set<Text> fails Problem {
+  claim succeeds == has_no_repeats(names)
+  claim if succeeds {
+    every name: Text { result.has(name) == names.has(name) }
+  }
+
+  var seen = Set<Text>()
+  for at, name in names {
+    invariant has_no_repeats(names[..at])
+    invariant every other: Text { seen.has(other) == names[..at].has(other) }
+
+    if seen.has(name) { fail :listed_twice(name) }
+    seen.add(name)
+  }
+
+  seen
+}
+
+pub spec fn Entry.is_valid(self) -> Bool {
+  match self {
+    :occasion(occasion) => {
+      present = occasion.attendees.map(attendee => attendee.name)
+      has_no_repeats(present)
+        and has_no_repeats(occasion.servers)
+        and occasion.servers.size > 0
+        and (every name in occasion.servers { present.has(name) })
+        and occasion.burden >= 0
+    }
+  }
+}
+
+pub spec fn has_no_repeats(names: [Text]) -> Bool {
+  every i in 0..names.size {
+    every j in 0..i { names[i] != names[j] }
+  }
+}
