@@ -2,6 +2,17 @@
 
 pub module
 
+import ./entries
 import ./fraction
+import ./ledger
+
+pub type Ledger = ledger.Ledger
+
+pub type Entry = entries.Entry
+pub type Occasion = entries.Occasion
+pub type Attendee = entries.Attendee
+pub type Role = entries.Role
+pub type Capacity = entries.Capacity
+pub type Problem = entries.Problem
 
 pub type Fraction = fraction.Fraction

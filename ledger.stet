@@ -1,0 +1,94 @@
+// A group's records, and the standings that follow from them.
+
+import ./balances { Balances }
+import ./entries { Entry, Problem }
+import ./fraction { Fraction }
+import ./posting { effect, effect_scales, fits, parts_needed, post }
+
+// The balances are a running total, so that no call has to go through the whole history.
+pub type Ledger { records: Map<Text, Entry>, balances: Balances }
+  claim every _, entry in @records { entry.is_valid() }
+  claim is_tally(@balances, @records.values())
+
+pub fn Ledger.new() -> Ledger {
+  claim every id: Text { result.get(id) is none }
+
+  Ledger { records: Map(), balances: Balances.new() }
+}
+
+// Adds a record under an id of the caller's choice, such as its date. An id can't be used twice,
+// so a call that's repeated by mistake charges nobody again.
+pub fn Ledger.record(edit self, id: Str, take entry: Entry) fails Problem {
+  claim succeeds == ((old self).get(id) is none and (old entry).is_valid())
+  claim if succeeds { @get(id) == old entry } else { identical(self, old self) }
+  claim every other: Text { other == id or @get(other) == (old self).get(other) }
+
+  if @records.has(id) { fail :id_in_use(id) }
+  entry.check()
+  make_fit(edit @balances, entry, proof_only(@records.values()))
+  post(edit @balances, entry)
+  @records[id] = entry
+}
+
+pub fn Ledger.get(self, id: Str) -> Entry? { @records.get(id) }
+
+// Returns how far ahead a person is, or behind if it's negative. A newcomer stands at zero.
+pub fn Ledger.standing(self, name: Str) -> Fraction {
+  claim result.is_ratio(total_effect(@records.values(), name, @scale()), @scale())
+
+  @balances.turns(name)
+}
+
+// Cuts the balances' parts finer, until a new entry fits as well as those that they're a tally of.
+fn make_fit(edit balances: Balances, entry: Entry, history: ProofOnly<List<Entry>>) {
+  proved require entry.is_valid(), is_tally(balances, history)
+
+  claim is_tally(balances, history) and fits(entry, balances.scale.value())
+
+  spec coarse = balances.scale.value()
+  needed = parts_needed(entry)
+  balances.refine(needed)
+  spec fine = balances.scale.value()
+  proof effect_scales(entry, needed.value(), fine / needed.value())
+  proof history_scales(history, coarse, fine / coarse)
+}
+
+// How many parts a turn is cut into.
+pub spec fn Ledger.scale(self) -> Int { @balances.scale.value() }
+
+// What a history adds up to for one person, in parts.
+pub spec fn total_effect(history: [Entry], name: Text, scale: Int) -> Int {
+  history.sum(entry => effect(entry, name, scale))
+}
+
+// Whether the balances are exactly what the history adds up to.
+spec fn is_tally(balances: Balances, history: [Entry]) -> Bool {
+  scale = balances.scale.value()
+  (every entry in history { fits(entry, scale) })
+    and every name: Text { balances.of(name) == total_effect(history, name, scale) }
+}
+
+proof fn history_scales(history: [Entry], scale: Int, factor: Int) {
+  require scale > 0, factor > 0, every entry in history { fits(entry, scale) }
+
+  claim every entry in history { fits(entry, scale * factor) } by {
+    effect_scales(entry, scale, factor)
+  }
+
+  claim every name: Text {
+    total_effect(history, name, scale * factor) == total_effect(history, name, scale) * factor
+  } by {
+    prove every entry in history {
+      effect(entry, name, scale * factor) == factor * effect(entry, name, scale)
+    } by {
+      effect_scales(entry, scale, factor)
+    }
+
+    sum_scaled(
+      history,
+      factor,
+      entry => effect(entry, name, scale),
+      entry => effect(entry, name, scale * factor),
+    )
+  }
+}

@@ -1,0 +1,140 @@
+// What an entry does to the balances.
+
+import big { Integer }
+import ./balances { Balances }
+import ./entries { Entry, has_no_repeats }
+import ./fraction { divide_exactly }
+
+// The rule for charging and crediting: what this entry adds to a person's standing, where a turn is
+// cut into `scale` parts. The divisions are exact if the entry fits that scale.
+pub spec fn effect(entry: Entry, name: Text, scale: Int) -> Int {
+  match entry {
+    :occasion(occasion) => {
+      present = occasion.attendees.map(attendee => attendee.name)
+      share(occasion.servers, name, scale) * occasion.burden
+        - share(present, name, scale) * occasion.burden
+    }
+  }
+}
+
+// A person's equal share of one turn that's split among a group.
+spec fn share(group: [Text], name: Text, scale: Int) -> Int {
+  if group.has(name) { scale / group.size } else { 0 }
+}
+
+// Whether each share in the entry is a whole number of parts.
+pub spec fn fits(entry: Entry, scale: Int) -> Bool {
+  match entry {
+    :occasion(occasion) =>
+      divides(occasion.attendees.size, scale) and divides(occasion.servers.size, scale)
+  }
+}
+
+pub spec fn divides(divisor: Int, n: Int) -> Bool { divisor > 0 and n % divisor == 0 }
+
+// Returns a number of parts that a turn can be cut into, so that the entry fits.
+pub fn parts_needed(entry: Entry) -> Integer {
+  proved require entry.is_valid()
+
+  claim result.value() > 0 and fits(entry, result.value())
+
+  match entry {
+    :occasion(occasion) => {
+      present = occasion.attendees.size
+      serving = occasion.servers.size
+      prove occasion.attendees.map(attendee => attendee.name).has(occasion.servers[0])
+      proof division_is_unique(present * serving, present, serving, 0)
+      proof division_is_unique(present * serving, serving, present, 0)
+      Integer.from_int(present).mul_int(serving)
+    }
+  }
+}
+
+// Adds an entry's effect to the balances.
+pub fn post(edit balances: Balances, entry: Entry) {
+  proved require entry.is_valid(), fits(entry, balances.scale.value())
+
+  claim balances.scale == old balances.scale
+
+  claim every name: Text {
+    balances.of(name) == (old balances).of(name) + effect(entry, name, balances.scale.value())
+  }
+
+  match entry {
+    :occasion(occasion) => {
+      share_out(
+        edit balances,
+        Integer.from_int(occasion.burden),
+        occasion.names(),
+        occasion.servers,
+      )
+    }
+  }
+}
+
+fn share_out(edit balances: Balances, burden: Integer, charged: [Text], credited: [Text]) {
+  spec scale = (old balances).scale.value()
+
+  proved require has_no_repeats(charged), divides(charged.size, scale)
+  proved require has_no_repeats(credited), divides(credited.size, scale)
+
+  claim balances.scale == old balances.scale
+
+  claim every name: Text {
+    balances.of(name)
+      == (old balances).of(name)
+        + share(credited, name, scale) * burden.value()
+        - share(charged, name, scale) * burden.value()
+  }
+
+  charge = divide_exactly(balances.scale, Integer.from_int(charged.size))
+  credit = divide_exactly(balances.scale, Integer.from_int(credited.size))
+  proof division_is_unique(scale, charged.size, charge.value(), 0)
+  proof division_is_unique(scale, credited.size, credit.value(), 0)
+  prove every name: Text {
+    charged.count_of(name) == if charged.has(name) { 1 } else { 0 }
+  } by {
+    counted_once(charged, name)
+  }
+
+  prove every name: Text {
+    credited.count_of(name) == if credited.has(name) { 1 } else { 0 }
+  } by {
+    counted_once(credited, name)
+  }
+
+  balances.transfer(charged, charge.mul(burden), credited, credit.mul(burden))
+}
+
+proof fn counted_once(names: [Text], name: Text) {
+  require has_no_repeats(names)
+
+  claim names.count_of(name) == if names.has(name) { 1 } else { 0 }
+
+  if names.size > 0 { counted_once(names[..names.size - 1], name) }
+}
+
+// An entry has the same effect, as a fraction of a turn, when the parts are cut finer.
+pub proof fn effect_scales(entry: Entry, scale: Int, factor: Int) {
+  require scale > 0, factor > 0, fits(entry, scale)
+
+  claim fits(entry, scale * factor)
+  claim every name: Text {
+    effect(entry, name, scale * factor) == effect(entry, name, scale) * factor
+  }
+
+  match entry {
+    :occasion(occasion) => {
+      quotient_scales(scale, occasion.attendees.size, factor)
+      quotient_scales(scale, occasion.servers.size, factor)
+    }
+  }
+}
+
+proof fn quotient_scales(n: Int, divisor: Int, factor: Int) {
+  require n > 0, factor > 0, divides(divisor, n)
+
+  claim divides(divisor, n * factor) and n * factor / divisor == n / divisor * factor
+
+  division_is_unique(n * factor, divisor, n / divisor * factor, 0)
+}
