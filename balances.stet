@@ -8,6 +8,8 @@ pub type Balances { pub readonly scale: Integer, parts: Map<Text, Integer> }
   claim @scale.value() > 0
   claim @parts.values().sum(balance => balance.value()) == 0
 
+pub data Balance { name: Text, parts: Integer }
+
 pub fn Balances.new() -> Balances {
   claim every name: Text { result.of(name) == 0 }
 
@@ -26,6 +28,42 @@ pub fn Balances.turns(self, name: Str) -> Fraction {
   claim result.is_ratio(@of(name), @scale.value())
 
   ratio(@get(name), @scale)
+}
+
+// Returns each balance that isn't zero, lowest first. Ties go by name, so that the order doesn't
+// depend on how the balances came about.
+pub fn Balances.uneven(self) -> List<Balance> {
+  claim result.sum(balance => balance.parts.value()) == 0
+  claim result.all_distinct(balance => balance.name)
+  claim every balance in result {
+    balance.parts.value() == @of(balance.name) and @of(balance.name) != 0
+  }
+
+  claim every name: Text {
+    @of(name) == 0 or any balance in result { balance.name == name }
+  }
+
+  var found = @parts.map((name, parts) => Balance { name, parts })
+  prove found.sum(balance => balance.parts.value()) == 0
+  prove found.all_distinct(balance => balance.name)
+  proof filter_sum(found, balance => not balance.parts.is_zero(), balance => balance.parts.value())
+  proof sum_same(
+    found,
+    balance => if not balance.parts.is_zero() { balance.parts.value() } else { 0 },
+    balance => balance.parts.value(),
+  )
+  found.retain(balance => not balance.parts.is_zero())
+  prove found.sum(balance => balance.parts.value()) == 0
+  prove found.all_distinct(balance => balance.name)
+  spec unsorted = found
+  found.sort_with(is_lower)
+  proof permutation_sum(found, unsorted, balance => balance.parts.value())
+  proof permutation_distinct(found, unsorted, balance => balance.name)
+  found
+}
+
+fn is_lower(a: Balance, b: Balance) -> Bool {
+  if a.parts == b.parts { a.name < b.name } else { a.parts.compare(b.parts) < 0 }
 }
 
 // Cuts the parts finer, until a turn can be shared evenly in this many ways. Nobody's balance

@@ -24,6 +24,7 @@ pub fn ratio(numerator: Integer, denominator: Integer) -> Fraction {
   proved require denominator.value() > 0
 
   claim result.is_ratio(numerator.value(), denominator.value())
+  claim result.in_parts(denominator.value()) == numerator.value()
 
   common = numerator.magnitude.gcd(denominator.magnitude).to_integer()
   Fraction {
@@ -80,6 +81,11 @@ pub Fraction is Shown, FromText {
     denominator = try Integer.parse_decimal(below else "1", system.no_limit)
     if denominator.sign() > 0 { ratio(numerator, denominator) } else { none }
   }
+}
+
+// This fraction times `scale`, for a scale at which that's a whole number.
+pub spec fn Fraction.in_parts(self, scale: Int) -> Int {
+  @numerator.value() * scale / @denominator.value()
 }
 
 // Whether this fraction has the same value as numerator/denominator.

@@ -2,13 +2,16 @@
 
 import ./balances { Balances }
 import ./entries { Entry, Problem }
-import ./fraction { Fraction }
+import ./fraction { Fraction, ratio }
 import ./posting { effect, effect_scales, fits, parts_needed, post }
 
 // The balances are a running total, so that no call has to go through the whole history.
 pub type Ledger { records: Map<Text, Entry>, balances: Balances }
   claim every _, entry in @records { entry.is_valid() }
   claim is_tally(@balances, @records.values())
+
+// Positive turns are ahead, and negative ones are behind.
+pub data Standing { name: Text, turns: Fraction }
 
 pub fn Ledger.new() -> Ledger {
   claim every id: Text { result.get(id) is none }
@@ -34,9 +37,36 @@ pub fn Ledger.get(self, id: Str) -> Entry? { @records.get(id) }
 
 // Returns how far ahead a person is, or behind if it's negative. A newcomer stands at zero.
 pub fn Ledger.standing(self, name: Str) -> Fraction {
-  claim result.is_ratio(total_effect(@records.values(), name, @scale()), @scale())
+  claim result.is_ratio(@earned(name), @scale())
 
   @balances.turns(name)
+}
+
+// Returns everyone who is behind or ahead, from the furthest behind, with ties in order of name.
+// Anyone who isn't listed stands at zero.
+pub fn Ledger.standings(self) -> List<Standing> {
+  claim result.sum(standing => standing.turns.in_parts(@scale())) == 0
+  claim result.all_distinct(standing => standing.name)
+  claim every standing in result { standing.turns.is_ratio(@earned(standing.name), @scale()) }
+
+  claim every name: Text {
+    (@earned(name) != 0) == any standing in result { standing.name == name }
+  }
+
+  uneven = @balances.uneven()
+  var standings = List<Standing>()
+  for at, balance in uneven {
+    invariant standings.size == at
+    invariant standings.sum(standing => standing.turns.in_parts(@scale()))
+      == uneven[..at].sum(each => each.parts.value())
+    invariant every i, standing in standings {
+      standing.name == uneven[i].name and standing.turns.is_ratio(uneven[i].parts.value(), @scale())
+    }
+
+    standings.push(Standing { name: balance.name, turns: ratio(balance.parts, @balances.scale) })
+  }
+
+  standings
 }
 
 // Cuts the balances' parts finer, until a new entry fits as well as those that they're a tally of.
@@ -55,6 +85,11 @@ fn make_fit(edit balances: Balances, entry: Entry, history: ProofOnly<List<Entry
 
 // How many parts a turn is cut into.
 pub spec fn Ledger.scale(self) -> Int { @balances.scale.value() }
+
+// What the records add up to for one person, in those parts.
+pub spec fn Ledger.earned(self, name: Text) -> Int {
+  total_effect(@records.values(), name, @scale())
+}
 
 // What a history adds up to for one person, in parts.
 pub spec fn total_effect(history: [Entry], name: Text, scale: Int) -> Int {

@@ -7,6 +7,7 @@ import ./fraction
 import ./ledger
 
 pub type Ledger = ledger.Ledger
+pub type Standing = ledger.Standing
 
 pub type Entry = entries.Entry
 pub type Occasion = entries.Occasion

@@ -1,4 +1,4 @@
-import turns { Attendee, Entry, Occasion }
+import turns { Attendee, Entry, Ledger, Occasion }
 
 // These take names with spaces between them, as in "Ann Bob".
 
@@ -7,4 +7,8 @@ pub fn group(names: Str) -> List<Attendee> { names.words().map(name => Attendee 
 pub fn occasion(present: Str, served: Str, burden: Int = 1) -> Entry {
   servers = served.words().map(name => "{name}")
   :occasion(Occasion { attendees: group(present), servers, burden })
+}
+
+pub fn table_of(ledger: Ledger) -> Text {
+  ledger.standings().map(standing => "{standing.name} {standing.turns}").join(", ")
 }
