@@ -22,6 +22,7 @@ pub type Problem =
   | absent_server(Text)
   | negative_burden
   | id_in_use(Text)
+  | no_such_record(Text)
 
 pub Problem is Shown {
   fn text(self) -> Text {
@@ -31,6 +32,7 @@ pub Problem is Shown {
       :absent_server(name) => "{name} served, but isn't among the attendees"
       :negative_burden => "the burden is negative"
       :id_in_use(id) => "there's already a record called {id}"
+      :no_such_record(id) => "there's no record called {id}"
     }
   }
 }

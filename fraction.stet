@@ -55,6 +55,8 @@ pub fn Fraction.mul(self, other: Fraction) -> Fraction {
 
 // Returns -1, 0 or 1, as this fraction is less than, equal to or greater than the other.
 pub fn Fraction.compare(self, other: Fraction) -> Int {
+  claim (result == 0) == @is_ratio(other.numerator.value(), other.denominator.value())
+
   @numerator.mul(other.denominator).compare(other.numerator.mul(@denominator))
 }
 
@@ -91,4 +93,21 @@ pub spec fn Fraction.in_parts(self, scale: Int) -> Int {
 // Whether this fraction has the same value as numerator/denominator.
 pub spec fn Fraction.is_ratio(self, numerator: Int, denominator: Int) -> Bool {
   @numerator.value() * denominator == numerator * @denominator.value()
+}
+
+// Fractions that stand for equal ratios are equal.
+pub proof fn equal_ratios(x: Fraction, a: Int, b: Int, y: Fraction, c: Int, d: Int) {
+  require b > 0, d > 0, x.is_ratio(a, b), y.is_ratio(c, d), a * d == c * b
+
+  claim x.is_ratio(y.numerator.value(), y.denominator.value())
+
+  p = x.numerator.value()
+  q = x.denominator.value()
+  r = y.numerator.value()
+  s = y.denominator.value()
+  multiply_both_sides(p * b, a * q, s * d)
+  multiply_both_sides(r * d, c * s, q * b)
+  multiply_both_sides(a * d, c * b, q * s)
+  prove (p * s - r * q) * (b * d) == 0
+  prove b * d > 0
 }

@@ -26,12 +26,49 @@ pub fn Ledger.record(edit self, id: Str, take entry: Entry) fails Problem {
   claim if succeeds { @get(id) == old entry } else { identical(self, old self) }
   claim every other: Text { other == id or @get(other) == (old self).get(other) }
 
+  // Each standing moves by the entry's effect. The products put both over one denominator.
+  claim if succeeds {
+    every name: Text {
+      (@earned(name) - effect(old entry, name, @scale())) * (old self).scale()
+        == (old self).earned(name) * @scale()
+    }
+  }
+
   if @records.has(id) { fail :id_in_use(id) }
   entry.check()
   make_fit(edit @balances, entry, proof_only(@records.values()))
-  post(edit @balances, entry)
+  post(edit @balances, entry, times: 1)
   @records[id] = entry
 }
+
+// Replaces a record, however old. Later records stay as they are, since they say what happened.
+pub fn Ledger.correct(edit self, id: Str, take entry: Entry) fails Problem {
+  claim succeeds == ((old self).get(id) is not none and (old entry).is_valid())
+  claim if succeeds { @get(id) == old entry } else { identical(self, old self) }
+  claim every other: Text { other == id or @get(other) == (old self).get(other) }
+
+  mistake = @records.get(id) else fail :no_such_record(id)
+  entry.check()
+  make_fit(edit @balances, entry, proof_only(@records.values()))
+  post(edit @balances, mistake, times: -1)
+  post(edit @balances, entry, times: 1)
+  @records[id] = entry
+}
+
+// Removes a record of something that never happened. This takes time in proportion to the number
+// of records, since it keeps their order.
+pub fn Ledger.erase(edit self, id: Str) fails Problem {
+  claim succeeds == ((old self).get(id) is not none)
+  claim if succeeds { @get(id) is none } else { identical(self, old self) }
+  claim every other: Text { other == id or @get(other) == (old self).get(other) }
+
+  mistake = @records.get(id) else fail :no_such_record(id)
+  post(edit @balances, mistake, times: -1)
+  @records.retain((other, _) => other != id)
+}
+
+// Returns the ids in the order that they were recorded. A corrected record keeps its place.
+pub fn Ledger.ids(self) -> List<Text> { @records.keys() }
 
 pub fn Ledger.get(self, id: Str) -> Entry? { @records.get(id) }
 
@@ -74,6 +111,10 @@ fn make_fit(edit balances: Balances, entry: Entry, history: ProofOnly<List<Entry
   proved require entry.is_valid(), is_tally(balances, history)
 
   claim is_tally(balances, history) and fits(entry, balances.scale.value())
+  claim every name: Text {
+    balances.of(name) * (old balances).scale.value()
+      == (old balances).of(name) * balances.scale.value()
+  }
 
   spec coarse = balances.scale.value()
   needed = parts_needed(entry)
@@ -126,4 +167,23 @@ proof fn history_scales(history: [Entry], scale: Int, factor: Int) {
       entry => effect(entry, name, scale * factor),
     )
   }
+}
+
+// However two ledgers came by their records, and in whatever order, the same records give the same
+// standings.
+pub proof fn standings_follow_from_records(a: Ledger, b: Ledger, name: Text) {
+  require every id: Text { a.get(id) == b.get(id) }
+
+  claim a.earned(name) * b.scale() == b.earned(name) * a.scale()
+
+  prove a.records == b.records
+
+  permutation_of_equal_maps(a.records, b.records)
+  history_scales(a.records.values(), a.scale(), b.scale())
+  history_scales(b.records.values(), b.scale(), a.scale())
+  permutation_sum(
+    a.records.values(),
+    b.records.values(),
+    entry => effect(entry, name, a.scale() * b.scale()),
+  )
 }

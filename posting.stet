@@ -50,24 +50,21 @@ pub fn parts_needed(entry: Entry) -> Integer {
   }
 }
 
-// Adds an entry's effect to the balances.
-pub fn post(edit balances: Balances, entry: Entry) {
+// Adds an entry's effect to the balances this many times, where -1 takes it back.
+pub fn post(edit balances: Balances, entry: Entry, times: Int) {
   proved require entry.is_valid(), fits(entry, balances.scale.value())
 
   claim balances.scale == old balances.scale
 
   claim every name: Text {
-    balances.of(name) == (old balances).of(name) + effect(entry, name, balances.scale.value())
+    balances.of(name)
+      == (old balances).of(name) + effect(entry, name, balances.scale.value()) * times
   }
 
   match entry {
     :occasion(occasion) => {
-      share_out(
-        edit balances,
-        Integer.from_int(occasion.burden),
-        occasion.names(),
-        occasion.servers,
-      )
+      burden = Integer.from_int(occasion.burden).mul_int(times)
+      share_out(edit balances, burden, occasion.names(), occasion.servers)
     }
   }
 }
