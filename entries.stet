@@ -1,4 +1,4 @@
-// What a caller records, and the reasons why it may be refused.
+// What a caller records, and the reasons why a call may be refused.
 
 // A volunteer is able to serve, and has offered to. Someone who's exempt isn't asked to serve, but
 // is charged like everyone else.
@@ -23,6 +23,8 @@ pub type Problem =
   | negative_burden
   | id_in_use(Text)
   | no_such_record(Text)
+  | nobody_able
+  | too_little_room(short_by: Int)
 
 pub Problem is Shown {
   fn text(self) -> Text {
@@ -33,6 +35,10 @@ pub Problem is Shown {
       :negative_burden => "the burden is negative"
       :id_in_use(id) => "there's already a record called {id}"
       :no_such_record(id) => "there's no record called {id}"
+      :nobody_able => "nobody present is able to serve"
+      :too_little_room(short_by) => {
+        "there's no room for {short_by.with_noun("person", "people")}, even if everyone able serves"
+      }
     }
   }
 }

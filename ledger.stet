@@ -1,7 +1,9 @@
 // A group's records, and the standings that follow from them.
 
+part choosing
+
 import ./balances { Balances }
-import ./entries { Entry, Problem }
+import ./entries { Attendee, Entry, Problem, distinct, has_no_repeats }
 import ./fraction { Fraction, ratio }
 import ./posting { effect, effect_scales, fits, parts_needed, post }
 

@@ -1,0 +1,143 @@
+// Whose turn it is.
+
+part of ledger
+
+// `recommended` is whose turn it is: the able attendee who is furthest behind, and then the next,
+// until they can carry the group. `servers` is picked in the same way, but with volunteers first.
+pub data Choice { recommended: List<Text>, servers: List<Text> }
+
+// Chooses who serves this group, and records nothing. A tie goes to whoever is listed first.
+pub fn Ledger.choose(self, attendees: [Attendee]) -> Choice fails Problem {
+  claim succeeds
+    == (has_no_repeats(attendees.map(attendee => attendee.name))
+      and attendees.size > 0
+      and room(attendees.filter(is_able), attendees.size) >= attendees.size)
+
+  // The first recommendation is furthest behind.
+  claim if succeeds {
+    result.recommended.size > 0 and every attendee in attendees {
+      if attendee.role != :exempt { @earned(result.recommended[0]) <= @earned(attendee.name) }
+    }
+  }
+
+  // Nobody is recommended while someone able who is further behind is passed over.
+  claim if succeeds {
+    every name in result.recommended {
+      every attendee in attendees {
+        attendee.role == :exempt
+          or result.recommended.has(attendee.name)
+          or @earned(name) <= @earned(attendee.name)
+      }
+    }
+  }
+
+  // Nobody is picked who is exempt or away.
+  claim if succeeds {
+    are_able(result.recommended, attendees) and are_able(result.servers, attendees)
+  }
+
+  claim if succeeds {
+    is_just_enough(result.recommended, attendees) and is_just_enough(result.servers, attendees)
+  }
+
+  _ = distinct(attendees.map(attendee => attendee.name))
+  queue = @queue(attendees)
+  if queue.is_empty() { fail :nobody_able }
+
+  volunteers = queue.filter(attendee => attendee.role == :volunteer)
+  others = queue.filter(attendee => attendee.role != :volunteer)
+  proof filter_sum(
+    queue,
+    attendee => attendee.role == :volunteer,
+    attendee => attendee.capacity else attendees.size,
+  )
+  volunteers_first = volunteers + others
+  recommended = just_enough(queue, attendees.size)
+  servers = just_enough(volunteers_first, attendees.size)
+  proof front_is_just_enough(recommended, queue, attendees)
+  proof front_is_just_enough(servers, volunteers_first, attendees)
+  Choice { recommended, servers }
+}
+
+// Returns the able attendees, from the furthest behind.
+fn Ledger.queue(self, attendees: [Attendee]) -> List<Attendee> {
+  claim is_permutation(result, attendees.filter(is_able))
+  claim room(result, attendees.size) == room(attendees.filter(is_able), attendees.size)
+  claim every attendee in result { attendees.has(attendee) and attendee.role != :exempt }
+  claim every attendee in attendees { attendee.role == :exempt or result.has(attendee) }
+  claim every i in 0..result.size {
+    every j in 0..i { @earned(result[j].name) <= @earned(result[i].name) }
+  }
+
+  var queue = attendees.filter(is_able)
+  queue.sort_with((a, b) => @balances.get(a.name).compare(@balances.get(b.name)) < 0)
+  queue
+}
+
+// Returns the names from the front of the queue that it takes to carry a group.
+fn just_enough(queue: [Attendee], group_size: Int) -> List<Text> fails Problem {
+  require group_size > 0
+
+  claim succeeds == (room(queue, group_size) >= group_size)
+
+  claim if succeeds { is_shortest_front(result, queue, group_size) }
+
+  var waiting = group_size
+  for at, attendee in queue {
+    invariant waiting > 0 and waiting == group_size - room(queue[..at], group_size)
+
+    waiting -= attendee.capacity else group_size
+    if waiting <= 0 { return queue[..at + 1].map(server => server.name) }
+  }
+
+  fail :too_little_room(waiting)
+}
+
+fn is_able(attendee: Attendee) -> Bool { attendee.role != :exempt }
+
+// How many people these servers can carry, counting no limit as the whole group.
+spec fn room(servers: [Attendee], group_size: Int) -> Int {
+  servers.sum(server => server.capacity else group_size)
+}
+
+spec fn are_able(names: [Text], attendees: [Attendee]) -> Bool {
+  every name in names {
+    any attendee in attendees { attendee.name == name and attendee.role != :exempt }
+  }
+}
+
+// Whether the people with these names can carry the group, and couldn't without the last of them.
+spec fn is_just_enough(names: [Text], attendees: [Attendee]) -> Bool {
+  names.size > 0
+    and names.sum(name => seats(name, attendees)) >= attendees.size
+    and names[..names.size - 1].sum(name => seats(name, attendees)) < attendees.size
+}
+
+spec fn seats(name: Text, attendees: [Attendee]) -> Int {
+  at = attendees.find_where(attendee => attendee.name == name) else return 0
+  attendees[at].capacity else attendees.size
+}
+
+spec fn is_shortest_front(names: [Text], queue: [Attendee], group_size: Int) -> Bool {
+  0 < names.size <= queue.size
+    and (every i, name in names { name == queue[i].name })
+    and room(queue[..names.size - 1], group_size)
+      < group_size
+      <= room(queue[..names.size], group_size)
+}
+
+proof fn front_is_just_enough(names: [Text], queue: [Attendee], attendees: [Attendee]) {
+  require has_no_repeats(attendees.map(attendee => attendee.name))
+  require every attendee in queue { attendees.has(attendee) }
+  require is_shortest_front(names, queue, attendees.size)
+
+  claim is_just_enough(names, attendees)
+
+  prove every attendee in queue {
+    seats(attendee.name, attendees) == (attendee.capacity else attendees.size)
+  }
+
+  prove every n in 0..=names.size {
+    names[..n].sum(name => seats(name, attendees)) == room(queue[..n], attendees.size)
+  }
+}

@@ -1,0 +1,74 @@
+import turns { Attendee, Capacity, Choice, Ledger, Role }
+import ./helpers { group, occasion, table_of }
+
+// From the furthest behind, these stand in the order Dee, Cy, Bob, Ann.
+fn sample() -> Ledger {
+  var ledger = Ledger.new()
+  ledger.record("mon", occasion("Ann Bob Cy Dee", "Ann"))
+  ledger.record("tue", occasion("Bob Cy Dee", "Bob"))
+  ledger.record("wed", occasion("Cy Dee", "Cy"))
+  ledger
+}
+
+fn car(name: Str, capacity: Capacity, role: Role = :able) -> Attendee {
+  Attendee { name, role, capacity }
+}
+
+test "the attendee who is furthest behind is recommended" {
+  expect table_of(sample()) == "Dee -13/12, Cy -1/12, Bob 5/12, Ann 3/4"
+  expect sample().choose(group("Ann Dee Cy")) == Choice { recommended: ["Dee"], servers: ["Dee"] }
+  expect sample().choose(group("Ann Bob Cy")).recommended == ["Cy"]
+  expect sample().choose(group("Ann Bob Newcomer")).recommended == ["Newcomer"]
+}
+
+test "a tie goes to whoever is listed first" {
+  expect Ledger.new().choose(group("Cy Ann Bob")).recommended == ["Cy"]
+}
+
+test "someone who is exempt is passed over, but still needs a seat" {
+  attendees: List<Attendee> = [car("Dee", 4, :exempt), car("Bob", 2), car("Cy", 2)]
+  expect sample().choose(attendees).recommended == ["Cy", "Bob"]
+}
+
+test "more are added until the group is carried" {
+  others: List<Attendee> = [car("Ann", 4), car("Bob", 1), car("Cy", 1)]
+  expect sample().choose(others + [car("Dee", each(4, Int.max_value()))]).servers == ["Dee"]
+  expect sample().choose(others + [car("Dee", 3)]).servers == ["Dee", "Cy"]
+  expect sample().choose(others + [car("Dee", 1)]).servers == ["Dee", "Cy", "Bob", "Ann"]
+}
+
+test "a volunteer serves, without changing whose turn it is" {
+  choice = sample().choose(group("Bob Cy Dee") + [car("Ann", 4, :volunteer)])
+  expect choice == Choice { recommended: ["Dee"], servers: ["Ann"] }
+}
+
+test "a volunteer with too little room is joined by whoever is furthest behind" {
+  expect sample().choose(group("Bob Cy Dee") + [car("Ann", 2, :volunteer)]).servers
+    == ["Ann", "Dee"]
+}
+
+test "when there are more volunteers than it takes, those furthest behind serve" {
+  volunteers: List<Attendee> = [car("Ann", 4, :volunteer), car("Bob", 4, :volunteer)]
+  expect sample().choose(volunteers + group("Dee")).servers == ["Bob"]
+}
+
+test "a group that can't be served is refused" {
+  expect sample().choose([]) fails :nobody_able
+  expect sample().choose([car("Ann", 4, :exempt)]) fails :nobody_able
+  expect sample().choose(group("Ann Bob Ann")) fails :listed_twice("Ann")
+  expect sample()
+    .choose([car("Ann", 1), car("Bob", 4, :exempt), car("Cy", 4, :exempt)]) fails :too_little_room(
+      2
+    )
+}
+
+test "a group that never changes takes turns in rotation" {
+  var ledger = Ledger.new(), drivers = List<Text>()
+  for day in 0..6 {
+    driver = ledger.choose(group("Ann Bob Cy")).servers[0]
+    ledger.record("{day}", occasion("Ann Bob Cy", driver))
+    drivers.push(driver)
+  }
+
+  expect drivers.join(" ") == "Ann Bob Cy Ann Bob Cy"
+}
