@@ -1,5 +1,7 @@
 // What a caller records, and the reasons why a call may be refused.
 
+import ./fraction { Fraction }
+
 // A volunteer is able to serve, and has offered to. Someone who's exempt isn't asked to serve, but
 // is charged like everyone else.
 pub type Role = able | volunteer | exempt
@@ -14,13 +16,18 @@ pub data Attendee { name: Text, role: Role = :able, capacity: Capacity? = none }
 // share its cost equally, and the servers share the credit equally.
 pub data Occasion { attendees: List<Attendee>, servers: List<Text>, burden: Int = 1 }
 
-pub type Entry = occasion(Occasion)
+// The payer has made up for some of the burden in another way, such as with money. That moves the
+// payer ahead by the amount, and the payee back.
+pub data Payment { payer: Text, payee: Text, amount: Fraction }
+
+pub type Entry = occasion(Occasion) | payment(Payment)
 
 pub type Problem =
   | listed_twice(Text)
   | nobody_served
   | absent_server(Text)
   | negative_burden
+  | negative_payment
   | id_in_use(Text)
   | no_such_record(Text)
   | nobody_able
@@ -33,6 +40,7 @@ pub Problem is Shown {
       :nobody_served => "nobody is listed as having served"
       :absent_server(name) => "{name} served, but isn't among the attendees"
       :negative_burden => "the burden is negative"
+      :negative_payment => "the payment is negative"
       :id_in_use(id) => "there's already a record called {id}"
       :no_such_record(id) => "there's no record called {id}"
       :nobody_able => "nobody present is able to serve"
@@ -60,6 +68,10 @@ pub fn Entry.check(self) fails Problem {
       }
 
       if occasion.burden < 0 { fail :negative_burden }
+    }
+    :payment(payment) => {
+      if payment.payer == payment.payee { fail :listed_twice(payment.payer) }
+      if payment.amount.sign() < 0 { fail :negative_payment }
     }
   }
 }
@@ -93,6 +105,7 @@ pub spec fn Entry.is_valid(self) -> Bool {
         and (every name in occasion.servers { present.has(name) })
         and occasion.burden >= 0
     }
+    :payment(payment) => payment.payer != payment.payee and payment.amount.numerator.value() >= 0
   }
 }
 

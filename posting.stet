@@ -2,7 +2,7 @@
 
 import big { Integer }
 import ./balances { Balances }
-import ./entries { Entry, has_no_repeats }
+import ./entries { Entry, Payment, has_no_repeats }
 import ./fraction { divide_exactly }
 
 // The rule for charging and crediting: what this entry adds to a person's standing, where a turn is
@@ -13,6 +13,10 @@ pub spec fn effect(entry: Entry, name: Text, scale: Int) -> Int {
       present = occasion.attendees.map(attendee => attendee.name)
       share(occasion.servers, name, scale) * occasion.burden
         - share(present, name, scale) * occasion.burden
+    }
+    :payment(payment) => {
+      parts = scale / payment.amount.denominator.value() * payment.amount.numerator.value()
+      if name == payment.payer { parts } else if name == payment.payee { -parts } else { 0 }
     }
   }
 }
@@ -27,6 +31,7 @@ pub spec fn fits(entry: Entry, scale: Int) -> Bool {
   match entry {
     :occasion(occasion) =>
       divides(occasion.attendees.size, scale) and divides(occasion.servers.size, scale)
+    :payment(payment) => divides(payment.amount.denominator.value(), scale)
   }
 }
 
@@ -47,6 +52,7 @@ pub fn parts_needed(entry: Entry) -> Integer {
       proof division_is_unique(present * serving, serving, present, 0)
       Integer.from_int(present).mul_int(serving)
     }
+    :payment(payment) => payment.amount.denominator
   }
 }
 
@@ -65,6 +71,12 @@ pub fn post(edit balances: Balances, entry: Entry, times: Int) {
     :occasion(occasion) => {
       burden = Integer.from_int(occasion.burden).mul_int(times)
       share_out(edit balances, burden, occasion.names(), occasion.servers)
+    }
+    :payment(Payment { payer, payee, amount }) => {
+      unit = divide_exactly(balances.scale, amount.denominator)
+      proof division_is_unique(balances.scale.value(), amount.denominator.value(), unit.value(), 0)
+      parts = unit.mul(amount.numerator).mul_int(times)
+      balances.transfer([payee], parts, [payer], parts)
     }
   }
 }
@@ -125,6 +137,7 @@ pub proof fn effect_scales(entry: Entry, scale: Int, factor: Int) {
       quotient_scales(scale, occasion.attendees.size, factor)
       quotient_scales(scale, occasion.servers.size, factor)
     }
+    :payment(payment) => quotient_scales(scale, payment.amount.denominator.value(), factor)
   }
 }
 

@@ -1,4 +1,4 @@
-import turns { Attendee, Entry, Ledger, Occasion }
+import turns { Attendee, Entry, Fraction, Ledger, Occasion, Payment }
 
 // These take names with spaces between them, as in "Ann Bob".
 
@@ -7,6 +7,10 @@ pub fn group(names: Str) -> List<Attendee> { names.words().map(name => Attendee 
 pub fn occasion(present: Str, served: Str, burden: Int = 1) -> Entry {
   servers = served.words().map(name => "{name}")
   :occasion(Occasion { attendees: group(present), servers, burden })
+}
+
+pub fn payment(payer: Str, payee: Str, amount: Fraction) -> Entry {
+  :payment(Payment { payer, payee, amount })
 }
 
 pub fn table_of(ledger: Ledger) -> Text {
