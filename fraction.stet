@@ -24,13 +24,14 @@ pub fn ratio(numerator: Integer, denominator: Integer) -> Fraction {
   proved require denominator.value() > 0
 
   claim result.is_ratio(numerator.value(), denominator.value())
+  claim denominator.value() % result.denominator.value() == 0
   claim result.in_parts(denominator.value()) == numerator.value()
 
   common = numerator.magnitude.gcd(denominator.magnitude).to_integer()
-  Fraction {
-    numerator: divide_exactly(numerator, common),
-    denominator: divide_exactly(denominator, common),
-  }
+  above = divide_exactly(numerator, common)
+  below = divide_exactly(denominator, common)
+  proof division_is_unique(denominator.value(), below.value(), common.value(), 0)
+  Fraction { numerator: above, denominator: below }
 }
 
 // Divides by a number that's known to leave no remainder.
@@ -85,9 +86,9 @@ pub Fraction is Shown, FromText {
   }
 }
 
-// This fraction times `scale`, for a scale at which that's a whole number.
+// This fraction times `scale`, for a scale that's a multiple of its denominator.
 pub spec fn Fraction.in_parts(self, scale: Int) -> Int {
-  @numerator.value() * scale / @denominator.value()
+  scale / @denominator.value() * @numerator.value()
 }
 
 // Whether this fraction has the same value as numerator/denominator.

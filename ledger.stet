@@ -1,9 +1,9 @@
 // A group's records, and the standings that follow from them.
 
-part choosing
+part choosing, settling
 
-import ./balances { Balances }
-import ./entries { Attendee, Entry, Problem, distinct, has_no_repeats }
+import ./balances { Balance, Balances }
+import ./entries { Attendee, Entry, Payment, Problem, distinct, has_no_repeats }
 import ./fraction { Fraction, ratio }
 import ./posting { effect, effect_scales, fits, parts_needed, post }
 
@@ -66,7 +66,16 @@ pub fn Ledger.erase(edit self, id: Str) fails Problem {
 
   mistake = @records.get(id) else fail :no_such_record(id)
   post(edit @balances, mistake, times: -1)
+  spec before = @records
   @records.retain((other, _) => other != id)
+  prove every name: Text {
+    total_effect(@records.values(), name, @scale())
+      == total_effect(before.values(), name, @scale()) - effect(before[id], name, @scale())
+  } by {
+    total_without(before, @records, id, name, @scale())
+  }
+
+  prove every entry in @records.values() { fits(entry, @scale()) }
 }
 
 // Returns the ids in the order that they were recorded. A corrected record keeps its place.
@@ -169,6 +178,20 @@ proof fn history_scales(history: [Entry], scale: Int, factor: Int) {
       entry => effect(entry, name, scale * factor),
     )
   }
+}
+
+proof fn total_without(
+  before: Map<Text, Entry>,
+  after: Map<Text, Entry>,
+  id: Text,
+  name: Text,
+  scale: Int,
+) {
+  require before.has(id),
+    identical(after.entry_list(), before.entry_list().filter(record => record.key != id))
+
+  claim total_effect(after.values(), name, scale)
+    == total_effect(before.values(), name, scale) - effect(before[id], name, scale)
 }
 
 // However two ledgers came by their records, and in whatever order, the same records give the same

@@ -15,7 +15,7 @@ pub spec fn effect(entry: Entry, name: Text, scale: Int) -> Int {
         - share(present, name, scale) * occasion.burden
     }
     :payment(payment) => {
-      parts = scale / payment.amount.denominator.value() * payment.amount.numerator.value()
+      parts = payment.amount.in_parts(scale)
       if name == payment.payer { parts } else if name == payment.payee { -parts } else { 0 }
     }
   }

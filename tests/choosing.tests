@@ -1,14 +1,5 @@
 import turns { Attendee, Capacity, Choice, Ledger, Role }
-import ./helpers { group, occasion, table_of }
-
-// From the furthest behind, these stand in the order Dee, Cy, Bob, Ann.
-fn sample() -> Ledger {
-  var ledger = Ledger.new()
-  ledger.record("mon", occasion("Ann Bob Cy Dee", "Ann"))
-  ledger.record("tue", occasion("Bob Cy Dee", "Bob"))
-  ledger.record("wed", occasion("Cy Dee", "Cy"))
-  ledger
-}
+import ./helpers { group, occasion, sample, table_of }
 
 fn car(name: Str, capacity: Capacity, role: Role = :able) -> Attendee {
   Attendee { name, role, capacity }

@@ -16,3 +16,12 @@ pub fn payment(payer: Str, payee: Str, amount: Fraction) -> Entry {
 pub fn table_of(ledger: Ledger) -> Text {
   ledger.standings().map(standing => "{standing.name} {standing.turns}").join(", ")
 }
+
+// From the furthest behind, these stand in the order Dee, Cy, Bob, Ann.
+pub fn sample() -> Ledger {
+  var ledger = Ledger.new()
+  ledger.record("mon", occasion("Ann Bob Cy Dee", "Ann"))
+  ledger.record("tue", occasion("Bob Cy Dee", "Bob"))
+  ledger.record("wed", occasion("Cy Dee", "Cy"))
+  ledger
+}

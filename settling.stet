@@ -1,0 +1,105 @@
+// How someone who leaves can get even.
+
+part of ledger
+
+// Suggests payments that bring the leaver to zero, and records nothing. A leaver who is behind pays
+// those furthest ahead, and one who is ahead is paid by those furthest behind, so that it takes as
+// few payments as it can without pushing anyone past zero.
+pub fn Ledger.settlement(self, leaver: Str) -> List<Payment> {
+  spec direction = if @earned(leaver) < 0 { -1 } else { 1 }
+
+  claim result.sum(payment => payment.amount.in_parts(@scale())) == @earned(leaver) * direction
+  claim result.all_distinct(payment => other_party(payment, leaver))
+
+  claim every payment in result {
+    leaver == (if @earned(leaver) < 0 { payment.payer } else { payment.payee })
+      and @scale() % payment.amount.denominator.value() == 0
+      and 0
+        < payment.amount.in_parts(@scale())
+        <= -@earned(other_party(payment, leaver)) * direction
+  }
+
+  balance = @balances.get(leaver)
+  is_behind = balance.sign() < 0
+  others = @other_side(leaver, is_behind)
+  var payments = List<Payment>(), left = balance.abs()
+  for at, other in others {
+    invariant 0 <= left.value() <= others[at..].sum(each => size_of(each))
+    invariant payments.sum(payment => payment.amount.in_parts(@scale())) + left.value()
+      == @earned(leaver) * direction
+    invariant payments.size == at
+    invariant every i, payment in payments {
+      leaver == (if is_behind { payment.payer } else { payment.payee })
+        and other_party(payment, leaver) == others[i].name
+        and @scale() % payment.amount.denominator.value() == 0
+        and 0 < payment.amount.in_parts(@scale()) <= size_of(others[i])
+    }
+
+    if left.is_zero() { break }
+    most = other.parts.abs()
+    parts = if most.compare(left) < 0 { most } else { copy left }
+    (payer, payee) = if is_behind { (leaver, other.name[..]) } else { (other.name[..], leaver) }
+    payments.push(Payment { payer, payee, amount: ratio(parts, @balances.scale) })
+    left = left.sub(parts)
+  }
+
+  payments
+}
+
+// Returns the balances on the other side of zero from the leaver's, from the largest.
+fn Ledger.other_side(self, leaver: Str, is_behind: Bool) -> List<Balance> {
+  proved require is_behind == (@earned(leaver) < 0)
+
+  claim result.sum(balance => size_of(balance)) >= max(@earned(leaver), -@earned(leaver))
+  claim result.all_distinct(balance => balance.name)
+
+  claim every balance in result {
+    balance.name != leaver
+      and size_of(balance) > 0
+      and size_of(balance) == if is_behind { @earned(balance.name) } else { -@earned(balance.name) }
+  }
+
+  uneven = @balances.uneven()
+  var others = uneven.filter(balance => balance.parts.negative != is_behind)
+  proof other_side_covers(uneven, is_behind)
+  spec unsorted = others
+  others.sort_with((a, b) => a.parts.magnitude.compare(b.parts.magnitude) > 0)
+  proof permutation_sum(others, unsorted, balance => size_of(balance))
+  proof permutation_distinct(others, unsorted, balance => balance.name)
+  others
+}
+
+spec fn other_party(payment: Payment, leaver: Str) -> Text {
+  if payment.payer == leaver { payment.payee } else { payment.payer }
+}
+
+spec fn size_of(balance: Balance) -> Int { balance.parts.magnitude.value() }
+
+// Since the balances add up to zero, those on one side cover any one on the other.
+proof fn other_side_covers(all: [Balance], is_behind: Bool) {
+  require all.sum(balance => balance.parts.value()) == 0
+
+  spec other_side =
+    all.filter(balance => balance.parts.negative != is_behind).sum(balance => size_of(balance))
+
+  claim other_side >= 0
+  claim every balance in all {
+    balance.parts.negative != is_behind or size_of(balance) <= other_side
+  }
+
+  sides_differ_by_total(all, is_behind)
+}
+
+proof fn sides_differ_by_total(all: [Balance], is_behind: Bool) {
+  spec other_side =
+    all.filter(balance => balance.parts.negative != is_behind).sum(balance => size_of(balance))
+  spec total = all.sum(balance => balance.parts.value())
+  spec own_side = if is_behind { other_side - total } else { other_side + total }
+
+  claim own_side >= 0
+  claim every balance in all {
+    balance.parts.negative != is_behind or size_of(balance) <= own_side
+  }
+
+  if all.size > 0 { sides_differ_by_total(all[..all.size - 1], is_behind) }
+}
