@@ -1,0 +1,178 @@
+// Compares the package with a plain model, which was written from the spec's words and adds up the
+// whole history for each answer.
+
+import turns { Attendee, Capacity, Entry, Fraction, Ledger, Occasion, Payment, Role }
+
+// The model counts in these parts of a turn, which any group of up to five can share.
+const whole = 60
+
+table Person | title: Str {
+  ann        | "Ann"
+  bob        | "Bob"
+  cy         | "Cy"
+  dee        | "Dee"
+  eve        | "Eve"
+}
+
+type Day = mon | tue | wed | thu | fri | sat
+type Small = Int where 0 <= it <= 5
+
+// Each person has one of these, so that most generated occasions are valid.
+type Presence = away | rides | serves
+type Offer { role: Role, capacity: Small }
+
+type Event = trip([Presence; 5], burden: Small) | paid(Person, Person, sixtieths: u8)
+
+type Step = record(Day, Event) | correct(Day, Event) | erase(Day)
+
+fn people_who(presences: [Presence; 5], matches: fn(Presence) -> Bool) -> List<Text> {
+  Person.all.filter(person => matches(presences[Int(person)])).map(person => "{person.title}")
+}
+
+fn Event.entry(self) -> Entry {
+  match self {
+    :trip(presences, burden) => {
+      attendees = people_who(presences, p => p != :away).map(name => Attendee { name })
+      :occasion(Occasion { attendees, servers: people_who(presences, p => p == :serves), burden })
+    }
+    :paid(payer, payee, parts) => {
+      :payment(Payment { payer: payer.title, payee: payee.title, amount: Fraction(parts, whole) })
+    }
+  }
+}
+
+fn Event.makes_sense(self) -> Bool {
+  match self {
+    :trip(presences, _) => presences.has(:serves)
+    :paid(payer, payee, _) => payer != payee
+  }
+}
+
+fn model_standing(history: Map<Day, Event>, person: Person) -> Int {
+  var parts = 0
+  for _, event in history {
+    match event {
+      :trip(presences, burden) => {
+        own = presences[Int(person)]
+        if own != :away { parts -= burden * whole / presences.count(p => p != :away) }
+        if own == :serves { parts += burden * whole / presences.count(p => p == :serves) }
+      }
+      :paid(payer, payee, amount) => {
+        if person == payer { parts += amount }
+        if person == payee { parts -= amount }
+      }
+    }
+  }
+
+  parts
+}
+
+fn apply(edit ledger: Ledger, step: Step) -> Bool {
+  {
+    match step {
+      :record(day, event) => ledger.record(day.name, event.entry())
+      :correct(day, event) => ledger.correct(day.name, event.entry())
+      :erase(day) => ledger.erase(day.name)
+    }
+  } catch _ {
+    return false
+  }
+
+  true
+}
+
+fn apply_to_model(edit history: Map<Day, Event>, step: Step) -> Bool {
+  match step {
+    :record(day, event) if not history.has(day) and event.makes_sense() => history[day] = event
+    :correct(day, event) if history.has(day) and event.makes_sense() => history[day] = event
+    :erase(day) if history.has(day) => history.retain((other, _) => other != day)
+    else => return false
+  }
+
+  true
+}
+
+// Returns the ledger after these steps, and each person's standing in the model.
+fn play(steps: [Step]) -> (Ledger, List<Int>) {
+  var ledger = Ledger.new(), history = Map<Day, Event>()
+  for step in steps {
+    expect apply(edit ledger, step) == apply_to_model(edit history, step)
+  }
+
+  expect ledger.ids() == history.keys().map(day => "{day.name}")
+  (ledger, Person.all.map(person => model_standing(history, person)))
+}
+
+test "the standings agree with the model" (steps: List<Step>) {
+  (ledger, parts) = play(steps)
+  for person in Person.all {
+    expect ledger.standing(person.title) == Fraction(parts[Int(person)], whole)
+  }
+
+  listed =
+    Person.all.filter(person => parts[Int(person)] != 0).sorted_by(person => parts[Int(person)])
+  expect ledger.standings().map(standing => (standing.name, standing.turns))
+    == listed.map(person => ("{person.title}", Fraction(parts[Int(person)], whole)))
+}
+
+// Picks one person at a time, until everyone has a seat. Returns none if they never do.
+fn model_pick(parts: [Int], offers: [Offer?; 5], volunteers_first: Bool) -> List<Text>? {
+  var picked = List<Text>(), seats = 0
+  while picked.is_empty() or seats < offers.count(offer => offer is not none) {
+    free = Person.all.filter(person => {
+      offers[Int(person)] is some(offer)
+        and offer.role != :exempt
+        and not picked.has("{person.title}")
+    })
+
+    offered = free.filter(person => volunteers_first and offers[Int(person)]?.role == :volunteer)
+    next =
+      try (if offered.is_empty() { free } else { offered }).min_by(person => parts[Int(person)])
+    picked.push(next.title)
+    capacity = try offers[Int(next)]?.capacity
+    seats += if capacity == 0 { 5 } else { capacity }  // Zero stands for no limit.
+  }
+
+  picked
+}
+
+test "the choice agrees with the model" (steps: List<Step>, offers: [Offer?; 5]) {
+  (ledger, parts) = play(steps)
+  attendees = Person.all.filter_map(person => {
+    offer = try offers[Int(person)]
+    Attendee { name: person.title, role: offer.role, capacity: Capacity.of(offer.capacity) }
+  })
+
+  recommended = model_pick(parts, offers, false) else {
+    expect ledger.choose(attendees) fails :nobody_able | :too_little_room(_)
+    return
+  }
+
+  choice = ledger.choose(attendees)
+  expect choice.recommended == recommended
+  expect choice.servers == model_pick(parts, offers, true)
+  var next = copy ledger
+  next.record("next", :occasion(Occasion { attendees, servers: choice.servers }))
+}
+
+test "a recorded settlement evens the leaver, and moves others only toward zero" (
+  steps: List<Step>,
+  leaver: Person,
+) {
+  (before, parts) = play(steps)
+  payments = before.settlement(leaver.title)
+  var ledger = copy before
+  for at, payment in payments { ledger.record("{at}", :payment(payment)) }
+  expect ledger.standing(leaver.title) == Fraction(0)
+  for person in Person.all {
+    was = parts[Int(person)]
+    now = ledger.standing(person.title)
+    expect now.compare(Fraction(min(was, 0), whole)) >= 0
+      and now.compare(Fraction(max(was, 0), whole)) <= 0
+  }
+
+  // With one payment fewer, not even the largest balances on the other side would be enough.
+  owed = parts[Int(leaver)]
+  largest = parts.filter(other => other * owed < 0).map(other => other.abs()).sorted().reversed()
+  expect payments.is_empty() or largest[..payments.size - 1].sum() < owed.abs()
+}
