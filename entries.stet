@@ -1,5 +1,6 @@
 // What a caller records, and the reasons why a call may be refused.
 
+import json { Json }
 import ./fraction { Fraction }
 
 // A volunteer is able to serve, and has offered to. Someone who's exempt isn't asked to serve, but
@@ -21,6 +22,8 @@ pub data Occasion { attendees: List<Attendee>, servers: List<Text>, burden: Int 
 pub data Payment { payer: Text, payee: Text, amount: Fraction }
 
 pub type Entry = occasion(Occasion) | payment(Payment)
+
+pub Entry is Json { tag = :member("type") }
 
 pub type Problem =
   | listed_twice(Text)

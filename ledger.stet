@@ -1,7 +1,8 @@
 // A group's records, and the standings that follow from them.
 
-part choosing, settling
+part choosing, saving, settling
 
+import json { Json }
 import ./balances { Balance, Balances }
 import ./entries { Attendee, Entry, Payment, Problem, distinct, has_no_repeats }
 import ./fraction { Fraction, ratio }

@@ -1,6 +1,7 @@
 // Compares the package with a plain model, which was written from the spec's words and adds up the
 // whole history for each answer.
 
+import json
 import turns { Attendee, Capacity, Entry, Fraction, Ledger, Occasion, Payment, Role }
 
 // The model counts in these parts of a turn, which any group of up to five can share.
@@ -175,4 +176,11 @@ test "a recorded settlement evens the leaver, and moves others only toward zero"
   owed = parts[Int(leaver)]
   largest = parts.filter(other => other * owed < 0).map(other => other.abs()).sorted().reversed()
   expect payments.is_empty() or largest[..payments.size - 1].sum() < owed.abs()
+}
+
+test "a ledger reads back with the same records and standings" (steps: List<Step>) {
+  (ledger, _) = play(steps)
+  loaded = json.decode<Ledger>(json.encode(ledger))
+  expect loaded.ids() == ledger.ids() and loaded.ids().all(id => loaded.get(id) == ledger.get(id))
+  expect loaded.standings() == ledger.standings()
 }
