@@ -1,0 +1,47 @@
+// Runs far more than any real group would: a long history, and then a very large group.
+
+import json
+import random
+import turns { Attendee, Fraction, Ledger, Occasion }
+
+data Wrong { what: Text }
+
+fn confirm(holds: Bool, what: Str) {
+  if not holds { fail Wrong { what } }
+}
+
+fn run(people: Size, days: Size) {
+  start = Clock.monotonic()
+  everyone = List.filled_by(people, n => Attendee { name: "p{n}", capacity: 1 + n % 6 })
+  var ledger = Ledger.new(), rng = random.new(7)
+  for day in 0..days {
+    turnout = rng.below(100)
+    attendees = everyone.filter(_ => rng.below(100) <= turnout)
+    if attendees.is_empty() { continue }
+    servers = ledger.choose(attendees).servers
+    ledger.record("{day}", :occasion(Occasion { attendees, servers, burden: servers.size }))
+  }
+
+  recorded = Clock.monotonic()
+  for id in ledger.ids().first_items(100) {
+    ledger.correct(id, :occasion(Occasion { attendees: everyone, servers: ["p0"] }))
+  }
+
+  for at, payment in ledger.settlement("p0") { ledger.record("leaving {at}", :payment(payment)) }
+  confirm(ledger.standing("p0") == Fraction(0), "the leaver is even")
+
+  standings = ledger.standings()
+  var sum = Fraction(0)
+  for standing in standings { sum = sum.add(standing.turns) }
+  confirm(sum == Fraction(0), "the standings add up to zero")
+  confirm(json.decode<Ledger>(json.encode(ledger)).standings() == standings, "it reads back")
+
+  Console.print(
+    "{people} people, {days} days: {recorded - start} to choose and record, {Clock.monotonic() - recorded} for the rest"
+  )
+}
+
+fn main() {
+  run(people: 10, days: 100_000)
+  run(people: 1_000, days: 1_000)
+}
