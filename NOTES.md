@@ -14,3 +14,14 @@
 5. Correcting an old record gives the same standings as recording it correctly in the first place.
 6. A suggested settlement brings the leaver to exactly zero, and pushes nobody past zero.
 7. A call that's refused changes nothing, and no record is counted twice.
+
+## Other rules that a user would notice
+- Names and ids are compared exactly, so "Ann" and "ann" are two people. There's no list of members: a person exists by being named.
+- A record says what happened. Any attendee may be recorded as serving, even one who was exempt or had too little room, but someone who was away may not.
+- An occasion needs at least one server. A burden or a payment may be zero, but not negative, and nobody can pay themselves.
+- A recommendation is never dropped because a later one has room for everyone: a two-seater who is furthest behind still drives beside the van that's added.
+- If more people volunteer than it takes, those furthest behind serve.
+- Ties in the standings and in a settlement go by name, in byte order.
+- A leaver who is behind pays those furthest ahead, and one who is ahead is paid by those furthest behind.
+- A correction leaves later records as they are, payments included. So it can leave someone who has settled with more to settle.
+- A saved ledger with an invalid record or a repeated id is refused whole.

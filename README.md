@@ -1,3 +1,73 @@
 # turns
+A Stet package that picks who takes a shared chore, such as driving the carpool or fetching lunch, when different people turn up each time.
 
-Picks who takes a shared chore when attendance varies. SPEC.md describes it.
+Everyone present is charged an equal fraction of the occasion's burden, and whoever served is credited with all of it. The able attendee who is furthest behind goes next. Standings are exact fractions of any size, so nothing is ever rounded.
+
+## Getting started
+Add the package to your project with `stet add PATH/TO/turns local/turns`, and then:
+
+```stet
+import local/turns { Attendee, Ledger, Occasion }
+
+fn main() {
+  var ledger = Ledger.new()
+  attendees: List<Attendee> = [
+    Attendee { name: "Ann", capacity: 4 },
+    Attendee { name: "Bob", role: :exempt },
+    Attendee { name: "Cy" },
+  ]
+
+  choice = ledger.choose(attendees)  // Ann, since a tie goes to whoever is listed first.
+  ledger.record("2027-01-04", :occasion(Occasion { attendees, servers: choice.servers }))
+
+  // It turns out that Cy drove.
+  ledger.correct("2027-01-04", :occasion(Occasion { attendees, servers: ["Cy"] }))
+
+  for standing in ledger.standings() {
+    Console.print("{standing.name} {standing.turns}")  // Ann -1/3, Bob -1/3, Cy 2/3
+  }
+
+  // Bob leaves, and pays Cy for 1/3 of a turn.
+  for at, payment in ledger.settlement("Bob") {
+    Console.print("{payment.payer} pays {payment.payee} {payment.amount}")
+    ledger.record("Bob leaves {at}", :payment(payment))
+  }
+}
+```
+
+demo/main.stet goes through a week in a carpool, with a volunteer, a day with two cars, and saving.
+
+## The calls
+| On a `Ledger` | What it does |
+|-|-|
+| `choose(attendees)` | Returns who is `recommended`, and the `servers` once volunteers have stepped in. It records nothing. |
+| `record(id, entry)` | Adds an `:occasion(…)` or a `:payment(…)` under a new id of your choice. |
+| `correct(id, entry)`, `erase(id)` | Replaces or removes a record, however old. |
+| `get(id)`, `ids()` | Reads the records. |
+| `standing(name)` | Returns how far ahead someone is, or behind if it's negative. A newcomer stands at zero. |
+| `standings()` | Lists everyone who isn't at zero, from the furthest behind. |
+| `settlement(name)` | Suggests payments that bring a leaver to zero. Record them once they're made. |
+
+- An attendee's `role` is `:able` (the default), `:volunteer` or `:exempt`. Someone who's exempt isn't asked to serve, but is still charged.
+- `capacity` is how many people someone can carry, counting themselves. Without one, they can carry any group. If the first choice can't carry everyone, the next furthest behind is added, and so on.
+- `burden` is a whole number for the whole occasion, and is 1 by default. Use any unit, such as turns, kilometers or cents, but keep to one in each ledger. Several servers share the credit equally. To credit them unequally, record an occasion for each.
+- A call that's refused fails with a `Problem`, which prints as a sentence, and changes nothing.
+- A `Fraction` prints as `-2/3`, and has `add`, `mul`, `compare`, `sign` and `rounded`. At 900 cents a turn, a payment is `payment.amount.mul(Fraction(900)).rounded()` cents.
+- To save a ledger, use `json.encode(ledger)` and `json.decode<Ledger>(text)`. The package itself uses no files, clock or network.
+
+Only `erase`, `ids` and saving go through the whole history. Choosing and recording 100,000 occasions for a group of ten takes about 0.3 seconds.
+
+## What's proved
+- The standings add up to exactly zero.
+- Each standing is exactly the person's credits less their equal shares, plus what they paid less what they were paid, over the records as they now stand.
+- Recording an occasion that someone missed never changes their standing.
+- Ledgers with the same records have the same standings, so correcting an old record gives the same standings as recording it correctly at first.
+- The first recommendation is an able attendee who is furthest behind, and nobody is recommended while someone able and further behind is passed over.
+- Neither the recommended nor the servers include anyone who is exempt or away. Each list can carry the group, and couldn't without its last person. `choose` fails only if a name is repeated, nobody is there, or all who are able can't carry the group.
+- A settlement's payments add up to exactly what the leaver owes or is owed. Each is with a different person on the other side of zero, and is no more than that person's own standing.
+- `record`, `correct` and `erase` leave every other record alone, and change nothing if they fail. An id that's in use is refused.
+
+The proofs cover calls that return. They rely on dividing by a greatest common divisor leaving no remainder, which is checked on every call.
+
+## What's only tested
+Against a plain model: that volunteers serve first, how ties are broken, the order of the standings and the ids, that a settlement uses the fewest payments, and that a saved ledger reads back the same. By examples and generated inputs: which `Problem` is reported, and a fraction's lowest terms, text and arithmetic.

@@ -1,0 +1,49 @@
+// A week in a carpool.
+
+import json
+import turns { Attendee, Ledger, Occasion }
+
+// Asks who should drive, and records that they did. Each car on the road counts as one turn.
+fn drive(edit ledger: Ledger, day: Str, attendees: [Attendee]) {
+  choice = ledger.choose(attendees)
+  occasion = Occasion { attendees, servers: choice.servers, burden: choice.servers.size }
+  ledger.record(day, :occasion(occasion))
+
+  Console.print(
+    "{day}: recommended {choice.recommended.join(" and ")}, driven by {choice.servers.join(" and ")}"
+  )
+  print_standings(ledger)
+}
+
+fn print_standings(ledger: Ledger) {
+  standings = ledger.standings().map(standing => "{standing.name} {standing.turns}")
+  Console.print("  {standings.join(", ")}")
+}
+
+fn main() {
+  ann = Attendee { name: "Ann", capacity: 4 }
+  bob = Attendee { name: "Bob", capacity: 4 }
+  cy = Attendee { name: "Cy", capacity: 2 }
+  dee = Attendee { name: "Dee", capacity: 5 }
+
+  var ledger = Ledger.new()
+  drive(edit ledger, "Monday", [ann, bob, cy])
+  drive(edit ledger, "Tuesday", [ann, Attendee { ..bob, role: :exempt }, cy, dee])
+  drive(edit ledger, "Wednesday", [Attendee { ..ann, role: :volunteer }, bob, dee])
+
+  Console.print("Correction: Dee rode on Monday too")
+  ledger.correct("Monday", :occasion(Occasion { attendees: [ann, bob, cy, dee], servers: ["Ann"] }))
+  print_standings(ledger)
+
+  Console.print("Bob leaves")
+  for payment in ledger.settlement("Bob") {
+    Console.print("  {payment.payer} pays {payment.payee} for {payment.amount} of a turn")
+    ledger.record("Bob leaves: {payment.payer} to {payment.payee}", :payment(payment))
+  }
+
+  print_standings(ledger)
+
+  Console.print("Saved and read back")
+  saved = json.encode(ledger)
+  print_standings(json.decode<Ledger>(saved))
+}
