@@ -63,7 +63,7 @@ Only `erase`, `ids` and saving go through the whole history. Choosing and record
 - Recording an occasion that someone missed never changes their standing.
 - Ledgers with the same records have the same standings, so correcting an old record gives the same standings as recording it correctly at first.
 - The first recommendation is an able attendee who is furthest behind, and nobody is recommended while someone able and further behind is passed over.
-- Neither the recommended nor the servers include anyone who is exempt or away. Each list can carry the group, and couldn't without its last person. `choose` fails only if a name is repeated, nobody is there, or all who are able can't carry the group.
+- Neither the recommended nor the servers include anyone who is exempt or away, or anyone twice. Each list can carry the group, and couldn't without its last person. `choose` fails only if a name is repeated, nobody is there, or all who are able can't carry the group.
 - A settlement's payments add up to exactly what the leaver owes or is owed. Each is with a different person on the other side of zero, and is no more than that person's own standing.
 - `record`, `correct` and `erase` leave every other record alone, and change nothing if they fail. An id that's in use is refused.
 

@@ -40,6 +40,10 @@ pub fn Ledger.choose(self, attendees: [Attendee]) -> Choice fails Problem {
     is_just_enough(result.recommended, attendees) and is_just_enough(result.servers, attendees)
   }
 
+  claim if succeeds {
+    has_no_repeats(result.recommended) and has_no_repeats(result.servers)
+  }
+
   _ = distinct(attendees.map(attendee => attendee.name))
   queue = @queue(attendees)
   if queue.is_empty() { fail :nobody_able }
@@ -52,6 +56,15 @@ pub fn Ledger.choose(self, attendees: [Attendee]) -> Choice fails Problem {
     attendee => attendee.capacity else attendees.size,
   )
   volunteers_first = volunteers + others
+  proof permutation_distinct(queue, attendees.filter(is_able), attendee => attendee.name)
+  prove attendees.all_distinct(attendee => attendee.name)
+  prove queue.all_distinct(attendee => attendee.name)
+  proof permutation_partition(
+    queue,
+    attendee => attendee.role == :volunteer,
+    attendee => attendee.role != :volunteer,
+  )
+  proof permutation_distinct(volunteers_first, queue, attendee => attendee.name)
   recommended = just_enough(queue, attendees.size)
   servers = just_enough(volunteers_first, attendees.size)
   proof front_is_just_enough(recommended, queue, attendees)
