@@ -46,7 +46,6 @@ pub fn Balances.uneven(self) -> List<Balance> {
   var found = @parts.map((name, parts) => Balance { name, parts })
   prove found.sum(balance => balance.parts.value()) == 0
   prove found.all_distinct(balance => balance.name)
-  proof filter_sum(found, balance => not balance.parts.is_zero(), balance => balance.parts.value())
   proof sum_same(
     found,
     balance => if not balance.parts.is_zero() { balance.parts.value() } else { 0 },
@@ -79,8 +78,6 @@ pub fn Balances.refine(edit self, ways: Integer) {
   rest = divide_exactly(@scale, common)
   finer = rest.mul(ways)  // This is the least common multiple.
   prove finer.value() == @scale.value() * factor.value()
-  proof division_is_unique(finer.value(), ways.value(), rest.value(), 0)
-  proof division_is_unique(finer.value(), @scale.value(), factor.value(), 0)
   if factor.to_int() == 1 { return }
   multiply_each(edit @parts, factor)
   @scale = finer
@@ -116,10 +113,6 @@ fn multiply_each(edit parts: Map<Text, Integer>, factor: Integer) {
   }
 
   for _, edit balance in parts { balance = balance.mul(factor) }
-  prove parts.values().size == (old parts).values().size
-  prove every i, balance in parts.values() {
-    balance.value() == (old parts).values()[i].value() * factor.value()
-  }
 
   proof scaled_total(parts.values(), (old parts).values(), factor.value())
 }

@@ -149,8 +149,4 @@ proof fn front_is_just_enough(names: [Text], queue: [Attendee], attendees: [Atte
   prove every attendee in queue {
     seats(attendee.name, attendees) == (attendee.capacity else attendees.size)
   }
-
-  prove every n in 0..=names.size {
-    names[..n].sum(name => seats(name, attendees)) == room(queue[..n], attendees.size)
-  }
 }

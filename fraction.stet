@@ -30,7 +30,6 @@ pub fn ratio(numerator: Integer, denominator: Integer) -> Fraction {
   common = numerator.magnitude.gcd(denominator.magnitude).to_integer()
   above = divide_exactly(numerator, common)
   below = divide_exactly(denominator, common)
-  proof division_is_unique(denominator.value(), below.value(), common.value(), 0)
   Fraction { numerator: above, denominator: below }
 }
 
@@ -101,14 +100,4 @@ pub proof fn equal_ratios(x: Fraction, a: Int, b: Int, y: Fraction, c: Int, d: I
   require b > 0, d > 0, x.is_ratio(a, b), y.is_ratio(c, d), a * d == c * b
 
   claim x.is_ratio(y.numerator.value(), y.denominator.value())
-
-  p = x.numerator.value()
-  q = x.denominator.value()
-  r = y.numerator.value()
-  s = y.denominator.value()
-  multiply_both_sides(p * b, a * q, s * d)
-  multiply_both_sides(r * d, c * s, q * b)
-  multiply_both_sides(a * d, c * b, q * s)
-  prove (p * s - r * q) * (b * d) == 0
-  prove b * d > 0
 }

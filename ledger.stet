@@ -132,7 +132,6 @@ fn make_fit(edit balances: Balances, entry: Entry, history: ProofOnly<List<Entry
   needed = parts_needed(entry)
   balances.refine(needed)
   spec fine = balances.scale.value()
-  proof effect_scales(entry, needed.value(), fine / needed.value())
   proof history_scales(history, coarse, fine / coarse)
 }
 
@@ -159,9 +158,7 @@ spec fn is_tally(balances: Balances, history: [Entry]) -> Bool {
 proof fn history_scales(history: [Entry], scale: Int, factor: Int) {
   require scale > 0, factor > 0, every entry in history { fits(entry, scale) }
 
-  claim every entry in history { fits(entry, scale * factor) } by {
-    effect_scales(entry, scale, factor)
-  }
+  claim every entry in history { fits(entry, scale * factor) }
 
   claim every name: Text {
     total_effect(history, name, scale * factor) == total_effect(history, name, scale) * factor
@@ -201,8 +198,6 @@ pub proof fn standings_follow_from_records(a: Ledger, b: Ledger, name: Text) {
   require every id: Text { a.get(id) == b.get(id) }
 
   claim a.earned(name) * b.scale() == b.earned(name) * a.scale()
-
-  prove a.records == b.records
 
   permutation_of_equal_maps(a.records, b.records)
   history_scales(a.records.values(), a.scale(), b.scale())

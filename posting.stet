@@ -47,9 +47,6 @@ pub fn parts_needed(entry: Entry) -> Integer {
     :occasion(occasion) => {
       present = occasion.attendees.size
       serving = occasion.servers.size
-      prove occasion.attendees.map(attendee => attendee.name).has(occasion.servers[0])
-      proof division_is_unique(present * serving, present, serving, 0)
-      proof division_is_unique(present * serving, serving, present, 0)
       Integer.from_int(present).mul_int(serving)
     }
     :payment(payment) => payment.amount.denominator
@@ -106,6 +103,7 @@ fn share_out(edit balances: Balances, burden: Integer, charged: [Text], credited
     counted_once(charged, name)
   }
 
+  // As with the charge, nobody is listed twice, so each gets just one share.
   prove every name: Text {
     credited.count_of(name) == if credited.has(name) { 1 } else { 0 }
   } by {
@@ -145,6 +143,4 @@ proof fn quotient_scales(n: Int, divisor: Int, factor: Int) {
   require n > 0, factor > 0, divides(divisor, n)
 
   claim divides(divisor, n * factor) and n * factor / divisor == n / divisor * factor
-
-  division_is_unique(n * factor, divisor, n / divisor * factor, 0)
 }
