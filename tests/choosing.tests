@@ -16,6 +16,14 @@ test "a tie goes to whoever is listed first" {
   expect Ledger.new().choose(group("Cy Ann Bob")).recommended == ["Cy"]
 }
 
+// A sort may treat a long list differently from a short one.
+test "a tie goes to whoever is listed first, in a group of any size" {
+  size = each(2, 6, 21, 70, 300)
+  names = List.filled_by(size, n => "p{(n + 1) * 101 % 307}")
+  choice = Ledger.new().choose(names.map(name => car(name, 1, :volunteer)))
+  expect choice == Choice { recommended: names, servers: names }
+}
+
 test "someone who is exempt is passed over, but still needs a seat" {
   attendees: List<Attendee> = [car("Dee", 4, :exempt), car("Bob", 2), car("Cy", 2)]
   expect sample().choose(attendees).recommended == ["Cy", "Bob"]

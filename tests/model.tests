@@ -4,15 +4,19 @@
 import json
 import turns { Attendee, Capacity, Entry, Fraction, Ledger, Occasion, Payment, Role }
 
-// The model counts in these parts of a turn, which any group of up to five can share.
-const whole = 60
+// The model counts in these parts of a turn, which any group of up to eight can share.
+const whole = 840
 
+// These are in byte order, which isn't that of a dictionary, and two differ only in case.
 table Person | title: Str {
   ann        | "Ann"
+  ann_marie  | "Ann Marie"
   bob        | "Bob"
   cy         | "Cy"
-  dee        | "Dee"
-  eve        | "Eve"
+  zoe        | "Zoe"
+  lower_ann  | "ann"
+  bea        | "bea"
+  emile      | "Émile"
 }
 
 type Day = mon | tue | wed | thu | fri | sat
@@ -20,13 +24,15 @@ type Small = Int where 0 <= it <= 5
 
 // Each person has one of these, so that most generated occasions are valid.
 type Presence = away | rides | serves
-type Offer { role: Role, capacity: Small }
 
-type Event = trip([Presence; 5], burden: Small) | paid(Person, Person, sixtieths: u8)
+// A capacity of zero stands for no limit. People are listed by their places, and so in any order.
+type Offer { role: Role, capacity: Small, place: Small }
+
+type Event = trip([Presence; 8], burden: Small) | paid(Person, Person, parts: u16)
 
 type Step = record(Day, Event) | correct(Day, Event) | erase(Day)
 
-fn people_who(presences: [Presence; 5], matches: fn(Presence) -> Bool) -> List<Text> {
+fn people_who(presences: [Presence; 8], matches: fn(Presence) -> Bool) -> List<Text> {
   Person.all.filter(person => matches(presences[Int(person)])).map(person => "{person.title}")
 }
 
@@ -116,11 +122,17 @@ test "the standings agree with the model" (steps: List<Step>) {
     == listed.map(person => ("{person.title}", Fraction(parts[Int(person)], whole)))
 }
 
-// Picks one person at a time, until everyone has a seat. Returns none if they never do.
-fn model_pick(parts: [Int], offers: [Offer?; 5], volunteers_first: Bool) -> List<Text>? {
+fn as_listed(offers: [Offer?; 8]) -> List<Person> {
+  present = Person.all.filter(person => offers[Int(person)] is not none)
+  present.sorted_by(person => offers[Int(person)]?.place else 0)
+}
+
+// Picks one person at a time, until everyone has a seat. Returns none if they never do. Of several
+// who are equally far behind, `min_by` gives the first.
+fn model_pick(parts: [Int], offers: [Offer?; 8], volunteers_first: Bool) -> List<Text>? {
   var picked = List<Text>(), seats = 0
   while picked.is_empty() or seats < offers.count(offer => offer is not none) {
-    free = Person.all.filter(person => {
+    free = as_listed(offers).filter(person => {
       offers[Int(person)] is some(offer)
         and offer.role != :exempt
         and not picked.has("{person.title}")
@@ -131,15 +143,15 @@ fn model_pick(parts: [Int], offers: [Offer?; 5], volunteers_first: Bool) -> List
       try (if offered.is_empty() { free } else { offered }).min_by(person => parts[Int(person)])
     picked.push(next.title)
     capacity = try offers[Int(next)]?.capacity
-    seats += if capacity == 0 { 5 } else { capacity }  // Zero stands for no limit.
+    seats += if capacity == 0 { offers.size } else { capacity }
   }
 
   picked
 }
 
-test "the choice agrees with the model" (steps: List<Step>, offers: [Offer?; 5]) {
+test "the choice agrees with the model" (steps: List<Step>, offers: [Offer?; 8]) {
   (ledger, parts) = play(steps)
-  attendees = Person.all.filter_map(person => {
+  attendees = as_listed(offers).filter_map(person => {
     offer = try offers[Int(person)]
     Attendee { name: person.title, role: offer.role, capacity: Capacity.of(offer.capacity) }
   })

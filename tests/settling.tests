@@ -29,6 +29,13 @@ test "ties go by name, on either side" {
   expect suggestion(ledger, "Bob") == "Cy pays Bob 1/4"
 }
 
+test "ties go by the names' bytes, so capitals come first" {
+  var ledger = Ledger.new()
+  ledger.record("mon", occasion("ann Bob cy Dee", "ann Bob"))
+  expect suggestion(ledger, "cy") == "cy pays Bob 1/4"
+  expect suggestion(ledger, "ann") == "Dee pays ann 1/4"
+}
+
 test "once the payments are recorded, the leaver drops out of the standings" {
   var ledger = sample()
   for at, payment in ledger.settlement("Dee") { ledger.record("Dee {at}", :payment(payment)) }

@@ -10,6 +10,12 @@ test "the standings start with the furthest behind, and ties go by name" {
   expect table_of(ledger) == "Cy -3/4, Bob -1/4, Dee -1/4, Eve 1/2, Ann 3/4"
 }
 
+test "names are told apart and ordered by their bytes" {
+  var ledger = Ledger.new()
+  ledger.record("mon", occasion("Émile ann p9 Zoe p10 Ann Cy", "Cy", burden: 7))
+  expect table_of(ledger) == "Ann -1, Zoe -1, ann -1, p10 -1, p9 -1, Émile -1, Cy 6"
+}
+
 test "someone who is even isn't listed" {
   var ledger = Ledger.new()
   ledger.record("mon", occasion("Ann Bob", "Ann"))
