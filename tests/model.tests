@@ -28,19 +28,22 @@ type Presence = away | rides | serves
 // A capacity of zero stands for no limit. People are listed by their places, and so in any order.
 type Offer { role: Role, capacity: Small, place: Small }
 
-type Event = trip([Presence; 8], burden: Small) | paid(Person, Person, parts: u16)
+type Event = trip([Presence; 8], [Offer; 8], burden: Small) | paid(Person, Person, parts: u16)
 
 type Step = record(Day, Event) | correct(Day, Event) | erase(Day)
 
-fn people_who(presences: [Presence; 8], matches: fn(Presence) -> Bool) -> List<Text> {
-  Person.all.filter(person => matches(presences[Int(person)])).map(person => "{person.title}")
+fn Offer.attendee(self, person: Person) -> Attendee {
+  Attendee { name: person.title, role: @role, capacity: Capacity.of(@capacity) }
 }
 
 fn Event.entry(self) -> Entry {
   match self {
-    :trip(presences, burden) => {
-      attendees = people_who(presences, p => p != :away).map(name => Attendee { name })
-      :occasion(Occasion { attendees, servers: people_who(presences, p => p == :serves), burden })
+    :trip(presences, offers, burden) => {
+      listed = Person.all.sorted_by(person => offers[Int(person)].place)
+      present = listed.filter(person => presences[Int(person)] != :away)
+      serving = listed.filter(person => presences[Int(person)] == :serves)
+      attendees = present.map(person => offers[Int(person)].attendee(person))
+      :occasion(Occasion { attendees, servers: serving.map(person => "{person.title}"), burden })
     }
     :paid(payer, payee, parts) => {
       :payment(Payment { payer: payer.title, payee: payee.title, amount: Fraction(parts, whole) })
@@ -50,7 +53,7 @@ fn Event.entry(self) -> Entry {
 
 fn Event.makes_sense(self) -> Bool {
   match self {
-    :trip(presences, _) => presences.has(:serves)
+    :trip(presences, _, _) => presences.has(:serves)
     :paid(payer, payee, _) => payer != payee
   }
 }
@@ -59,7 +62,7 @@ fn model_standing(history: Map<Day, Event>, person: Person) -> Int {
   var parts = 0
   for _, event in history {
     match event {
-      :trip(presences, burden) => {
+      :trip(presences, _, burden) => {
         own = presences[Int(person)]
         if own != :away { parts -= burden * whole / presences.count(p => p != :away) }
         if own == :serves { parts += burden * whole / presences.count(p => p == :serves) }
@@ -107,6 +110,10 @@ fn play(steps: [Step]) -> (Ledger, List<Int>) {
   }
 
   expect ledger.ids() == history.keys().map(day => "{day.name}")
+  for day in Day.all {
+    expect ledger.get(day.name) == history.get(day).map(event => event.entry())
+  }
+
   (ledger, Person.all.map(person => model_standing(history, person)))
 }
 
@@ -153,7 +160,7 @@ test "the choice agrees with the model" (steps: List<Step>, offers: [Offer?; 8])
   (ledger, parts) = play(steps)
   attendees = as_listed(offers).filter_map(person => {
     offer = try offers[Int(person)]
-    Attendee { name: person.title, role: offer.role, capacity: Capacity.of(offer.capacity) }
+    offer.attendee(person)
   })
 
   recommended = model_pick(parts, offers, false) else {

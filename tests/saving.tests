@@ -1,6 +1,6 @@
 import json
-import turns { Attendee, Fraction, Ledger, Occasion }
-import ./helpers { payment, table_of }
+import turns { Attendee, Capacity, Entry, Fraction, Ledger, Occasion, Role }
+import ./helpers { occasion, payment, table_of }
 
 const monday = `{"id":"mon","entry":{"type":"occasion","attendees":[{"name":"Ann","role":"volunteer","capacity":4},{"name":"Bob","role":"exempt"}],"servers":["Ann"],"burden":3}}`
 const cash = `{"id":"cash","entry":{"type":"payment","payer":"Bob","payee":"Ann","amount":"1/3"}}`
@@ -16,6 +16,48 @@ test "a ledger is saved as its records" {
   ledger.record("cash", payment("Bob", "Ann", Fraction(1, 3)))
   expect json.encode(ledger) == "[{monday},{cash}]"
   expect table_of(json.decode<Ledger>("[{monday},{cash}]")) == "Bob -7/6, Ann 7/6"
+}
+
+fn expect_to_read_back(id: Str, entry: Entry) {
+  var ledger = Ledger.new()
+  ledger.record(id, entry)
+  loaded = json.decode<Ledger>(json.encode(ledger))
+  expect loaded.ids() == ledger.ids() and loaded.get(id) == entry
+  expect loaded.standings() == ledger.standings()
+}
+
+test "an occasion reads back, whatever its server's role and room, and whatever its burden" {
+  capacity = Capacity.of(each(0, 1, 2, Int.max_value()))
+  attendees: List<Attendee> = [
+    Attendee { name: "Ann", role: each(Role.all), capacity },
+    Attendee { name: "Bob" },
+  ]
+
+  burden = each(0, 1, Int.max_value())
+  expect_to_read_back("mon", :occasion(Occasion { attendees, servers: ["Ann"], burden }))
+}
+
+test "any id and any name reads back" (id: Text, name: Text) {
+  expect_to_read_back(id, payment(name, "{name}.", Fraction(1, 3)))
+}
+
+test "an id or a name reads back if it's empty, or has to be escaped" {
+  text = each("", " Ann ", `"A\n"`, "A\nB", "\u{0}", "\u{feff}Zoë 🚗")
+  expect_to_read_back(text, payment(text, "Bob", Fraction(1, 3)))
+}
+
+// By default, a big number is only read if it has at most 5,000 digits.
+test "a payment reads back, from nothing to one with thousands of digits" {
+  zeros = "0".repeat(5_000)
+  amount = Fraction.read(each("0", "7", "1{zeros}/3", "3/1{zeros}")) else panic("it's a fraction")
+  expect_to_read_back("cash", payment("Bob", "Ann", amount))
+}
+
+test "a ledger that's read back still refuses an id that's in use, and can be corrected" {
+  var ledger = json.decode<Ledger>("[{monday},{cash}]")
+  expect ledger.record("mon", occasion("Ann Bob", "Bob")) fails :id_in_use("mon")
+  ledger.correct("mon", occasion("Ann Bob", "Bob"))
+  expect table_of(ledger) == "Ann -5/6, Bob 5/6"
 }
 
 fn refusal(text: Str) -> Text {
