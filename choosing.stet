@@ -31,6 +31,18 @@ pub fn Ledger.choose(self, attendees: [Attendee]) -> Choice fails Problem {
     }
   }
 
+  // Each is picked before everyone able who is still left, so a tie goes to whoever is listed
+  // first.
+  claim if succeeds {
+    every at, name in result.recommended {
+      every attendee in attendees {
+        attendee.role == :exempt
+          or result.recommended[..at + 1].has(attendee.name)
+          or @is_due_before(name, attendee.name, attendees)
+      }
+    }
+  }
+
   // Nobody is picked who is exempt or away.
   claim if succeeds {
     are_able(result.recommended, attendees) and are_able(result.servers, attendees)
@@ -72,19 +84,49 @@ pub fn Ledger.choose(self, attendees: [Attendee]) -> Choice fails Problem {
   Choice { recommended, servers }
 }
 
-// Returns the able attendees, from the furthest behind.
+data Ranked { attendee: read Attendee, parts: Integer }
+
+// Returns the able attendees, from the furthest behind, with ties in the order that they're listed.
 fn Ledger.queue(self, attendees: [Attendee]) -> List<Attendee> {
+  proved require attendees.all_distinct(attendee => attendee.name)
+
   claim is_permutation(result, attendees.filter(is_able))
   claim room(result, attendees.size) == room(attendees.filter(is_able), attendees.size)
   claim every attendee in result { attendees.has(attendee) and attendee.role != :exempt }
   claim every attendee in attendees { attendee.role == :exempt or result.has(attendee) }
   claim every i in 0..result.size {
-    every j in 0..i { @earned(result[j].name) <= @earned(result[i].name) }
+    every j in 0..i { @is_due_before(result[j].name, result[i].name, attendees) }
   }
 
-  var queue = attendees.filter(is_able)
-  queue.sort_with((a, b) => @balances.get(a.name).compare(@balances.get(b.name)) < 0)
-  queue
+  able = attendees.filter(is_able)
+  prove every i in 0..able.size {
+    every j in 0..i {
+      place(able[j].name, attendees) < place(able[i].name, attendees)
+    }
+  }
+
+  // Each balance is looked up before the sort, since the prover can't show that ties keep their
+  // order if the comparison reads the ledger.
+  var ranked = able.map(attendee => Ranked { attendee, parts: @balances.get(attendee.name) })
+  spec listed = ranked
+  prove every i in 0..listed.size {
+    every j in 0..i {
+      place(listed[j].attendee.name, attendees) < place(listed[i].attendee.name, attendees)
+    }
+  }
+
+  prove every each in listed { each.parts.value() == @earned(each.attendee.name) }
+  prove listed.map(each => each.attendee) == able
+  ranked.sort_with((a, b) => a.parts.compare(b.parts) < 0)
+  prove every each in ranked { each.parts.value() == @earned(each.attendee.name) }
+  prove every i in 0..ranked.size {
+    every j in 0..i {
+      @is_due_before(ranked[j].attendee.name, ranked[i].attendee.name, attendees)
+    }
+  }
+
+  proof permutation_map(ranked, listed, each => each.attendee)
+  ranked.map(each => each.attendee)
 }
 
 // Returns the names from the front of the queue that it takes to carry a group.
@@ -107,6 +149,16 @@ fn just_enough(queue: [Attendee], group_size: Int) -> List<Text> fails Problem {
 }
 
 fn is_able(attendee: Attendee) -> Bool { attendee.role != :exempt }
+
+// Whether one attendee is further behind than another, or is level with them and listed earlier.
+spec fn Ledger.is_due_before(self, name: Text, other: Text, attendees: [Attendee]) -> Bool {
+  @earned(name) < @earned(other)
+    or (@earned(name) == @earned(other) and place(name, attendees) < place(other, attendees))
+}
+
+spec fn place(name: Text, attendees: [Attendee]) -> Int {
+  attendees.find_where(attendee => attendee.name == name) else attendees.size
+}
 
 // How many people these servers can carry, counting no limit as the whole group.
 spec fn room(servers: [Attendee], group_size: Int) -> Int {

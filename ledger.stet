@@ -2,6 +2,7 @@
 
 part choosing, saving, settling
 
+import big { Integer }
 import json { Json }
 import ./balances { Balance, Balances }
 import ./entries { Attendee, Entry, Payment, Problem, distinct, has_no_repeats }
