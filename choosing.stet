@@ -31,16 +31,25 @@ pub fn Ledger.choose(self, attendees: [Attendee]) -> Choice fails Problem {
     }
   }
 
-  // Each is picked before everyone able who is still left, so a tie goes to whoever is listed
-  // first.
+  // Each list is in the right order, down to its ties, and passes nobody over.
   claim if succeeds {
-    every at, name in result.recommended {
-      every attendee in attendees {
-        attendee.role == :exempt
-          or result.recommended[..at + 1].has(attendee.name)
-          or @is_due_before(name, attendee.name, attendees)
-      }
+    @are_next(result.recommended, attendees, volunteers_first: false)
+  }
+
+  claim if succeeds { @are_next(result.servers, attendees, volunteers_first: true) }
+
+  // I'm never made to serve while a volunteer sits out.
+  claim if succeeds {
+    every attendee in attendees {
+      attendee.role != :volunteer
+        or result.servers.has(attendee.name)
+        or every name in result.servers { has_offered(name, attendees) }
     }
+  }
+
+  // With no volunteers, those who serve are those whose turn it is.
+  claim if succeeds and attendees.all(attendee => attendee.role != :volunteer) {
+    result.servers == result.recommended
   }
 
   // Nobody is picked who is exempt or away.
@@ -62,25 +71,18 @@ pub fn Ledger.choose(self, attendees: [Attendee]) -> Choice fails Problem {
 
   volunteers = queue.filter(attendee => attendee.role == :volunteer)
   others = queue.filter(attendee => attendee.role != :volunteer)
-  proof filter_sum(
-    queue,
-    attendee => attendee.role == :volunteer,
-    attendee => attendee.capacity else attendees.size,
-  )
-  volunteers_first = volunteers + others
-  proof permutation_distinct(queue, attendees.filter(is_able), attendee => attendee.name)
-  prove attendees.all_distinct(attendee => attendee.name)
-  prove queue.all_distinct(attendee => attendee.name)
-  proof permutation_partition(
-    queue,
-    attendee => attendee.role == :volunteer,
-    attendee => attendee.role != :volunteer,
-  )
-  proof permutation_distinct(volunteers_first, queue, attendee => attendee.name)
+  serving_order = volunteers + others
+  proof volunteers_move_up(self, queue, serving_order, attendees)
   recommended = just_enough(queue, attendees.size)
-  servers = just_enough(volunteers_first, attendees.size)
+  servers = just_enough(serving_order, attendees.size)
+  proof front_is_next(self, recommended, queue, attendees, false)
+  proof front_is_next(self, servers, serving_order, attendees, true)
   proof front_is_just_enough(recommended, queue, attendees)
-  proof front_is_just_enough(servers, volunteers_first, attendees)
+  proof front_is_just_enough(servers, serving_order, attendees)
+  prove if serving_order == queue { servers == recommended } by {
+    one_shortest_front(recommended, servers, queue, attendees.size)
+  }
+
   Choice { recommended, servers }
 }
 
@@ -92,11 +94,7 @@ fn Ledger.queue(self, attendees: [Attendee]) -> List<Attendee> {
 
   claim is_permutation(result, attendees.filter(is_able))
   claim room(result, attendees.size) == room(attendees.filter(is_able), attendees.size)
-  claim every attendee in result { attendees.has(attendee) and attendee.role != :exempt }
-  claim every attendee in attendees { attendee.role == :exempt or result.has(attendee) }
-  claim every i in 0..result.size {
-    every j in 0..i { @is_due_before(result[j].name, result[i].name, attendees) }
-  }
+  claim @is_line(result, attendees, volunteers_first: false)
 
   able = attendees.filter(is_able)
   prove every i in 0..able.size {
@@ -150,6 +148,56 @@ fn just_enough(queue: [Attendee], group_size: Int) -> List<Text> fails Problem {
 
 fn is_able(attendee: Attendee) -> Bool { attendee.role != :exempt }
 
+// Whether each of these people goes before everyone able who hasn't been picked yet.
+spec fn Ledger.are_next(
+  self,
+  names: [Text],
+  attendees: [Attendee],
+  volunteers_first: Bool,
+) -> Bool {
+  every at, name in names {
+    every attendee in attendees {
+      attendee.role == :exempt
+        or names[..at + 1].has(attendee.name)
+        or @goes_before(name, attendee.name, attendees, volunteers_first)
+    }
+  }
+}
+
+// Whether this is just the able attendees, in the order that they'd be picked.
+spec fn Ledger.is_line(
+  self,
+  line: [Attendee],
+  attendees: [Attendee],
+  volunteers_first: Bool,
+) -> Bool {
+  (every attendee in line { attendees.has(attendee) and attendee.role != :exempt })
+    and (every attendee in attendees { attendee.role == :exempt or line.has(attendee) })
+    and every i in 0..line.size {
+      every j in 0..i {
+        @goes_before(line[j].name, line[i].name, attendees, volunteers_first)
+      }
+    }
+}
+
+spec fn Ledger.goes_before(
+  self,
+  name: Text,
+  other: Text,
+  attendees: [Attendee],
+  volunteers_first: Bool,
+) -> Bool {
+  if volunteers_first and has_offered(name, attendees) != has_offered(other, attendees) {
+    has_offered(name, attendees)
+  } else {
+    @is_due_before(name, other, attendees)
+  }
+}
+
+spec fn has_offered(name: Text, attendees: [Attendee]) -> Bool {
+  any attendee in attendees { attendee.name == name and attendee.role == :volunteer }
+}
+
 // Whether one attendee is further behind than another, or is level with them and listed earlier.
 spec fn Ledger.is_due_before(self, name: Text, other: Text, attendees: [Attendee]) -> Bool {
   @earned(name) < @earned(other)
@@ -189,16 +237,4 @@ spec fn is_shortest_front(names: [Text], queue: [Attendee], group_size: Int) -> 
     and room(queue[..names.size - 1], group_size)
       < group_size
       <= room(queue[..names.size], group_size)
-}
-
-proof fn front_is_just_enough(names: [Text], queue: [Attendee], attendees: [Attendee]) {
-  require has_no_repeats(attendees.map(attendee => attendee.name))
-  require every attendee in queue { attendees.has(attendee) }
-  require is_shortest_front(names, queue, attendees.size)
-
-  claim is_just_enough(names, attendees)
-
-  prove every attendee in queue {
-    seats(attendee.name, attendees) == (attendee.capacity else attendees.size)
-  }
 }

@@ -1,6 +1,6 @@
 // A group's records, and the standings that follow from them.
 
-part choosing, saving, settling
+part choosing, saving, settling, proofs/choosing
 
 import big { Integer }
 import json { Json }
