@@ -43,6 +43,10 @@ pub fn Balances.uneven(self) -> List<Balance> {
     @of(name) == 0 or any balance in result { balance.name == name }
   }
 
+  claim every i in 0..result.size {
+    every j in 0..i { @is_listed_before(result[j].name, result[i].name) }
+  }
+
   var found = @parts.map((name, parts) => Balance { name, parts })
   prove found.sum(balance => balance.parts.value()) == 0
   prove found.all_distinct(balance => balance.name)
@@ -62,6 +66,11 @@ pub fn Balances.uneven(self) -> List<Balance> {
 }
 
 fn is_lower(a: Balance, b: Balance) -> Bool {
+  claim result
+    == (a.parts.value() < b.parts.value()
+      or (a.parts.value() == b.parts.value() and a.name < b.name))
+
+  proof a.parts.equals_by_value(b.parts)
   if a.parts == b.parts { a.name < b.name } else { a.parts.compare(b.parts) < 0 }
 }
 
@@ -138,6 +147,11 @@ fn add_to_each(edit parts: Map<Text, Integer>, names: [Text], amount: Integer) {
 
 // A person's balance in parts.
 pub spec fn Balances.of(self, name: Str) -> Int { balance_in(@parts, name) }
+
+// Whether one person's balance is lower than another's, or is the same and their name comes first.
+pub spec fn Balances.is_listed_before(self, name: Str, other: Str) -> Bool {
+  @of(name) < @of(other) or (@of(name) == @of(other) and name < other)
+}
 
 // Whether these are the same balances as `coarser`, with each of its parts cut into equal pieces.
 pub spec fn Balances.refines(self, coarser: Balances) -> Bool {

@@ -103,6 +103,13 @@ pub fn Ledger.standings(self) -> List<Standing> {
     (@earned(name) != 0) == any standing in result { standing.name == name }
   }
 
+  claim every i in 0..result.size {
+    every j in 0..i {
+      @earned(result[j].name) < @earned(result[i].name)
+        or (@earned(result[j].name) == @earned(result[i].name) and result[j].name < result[i].name)
+    }
+  }
+
   uneven = @balances.uneven()
   var standings = List<Standing>()
   for at, balance in uneven {
