@@ -19,6 +19,20 @@ pub fn Ledger.settlement(self, leaver: Str) -> List<Payment> {
         <= -@earned(other_party(payment, leaver)) * direction
   }
 
+  // Each payment is with whoever is furthest on the other side of those left, with ties by name.
+  claim every at, payment in result {
+    every name: Text {
+      (any earlier in result[..at + 1] { other_party(earlier, leaver) == name })
+        or @settles_before(other_party(payment, leaver), name, leaver)
+    }
+  }
+
+  // Only the last payment can leave the other person short of zero.
+  claim every at, payment in result {
+    at == result.size - 1
+      or payment.amount.in_parts(@scale()) == @opposite(other_party(payment, leaver), leaver)
+  }
+
   balance = @balances.get(leaver)
   is_behind = balance.sign() < 0
   others = @other_side(leaver, is_behind)
@@ -33,6 +47,8 @@ pub fn Ledger.settlement(self, leaver: Str) -> List<Payment> {
         and other_party(payment, leaver) == others[i].name
         and @scale() % payment.amount.denominator.value() == 0
         and 0 < payment.amount.in_parts(@scale()) <= size_of(others[i])
+        and (payment.amount.in_parts(@scale()) == size_of(others[i])
+          or (i == at - 1 and left.value() == 0))
     }
 
     if left.is_zero() { break }
@@ -59,14 +75,39 @@ fn Ledger.other_side(self, leaver: Str, is_behind: Bool) -> List<Balance> {
       and size_of(balance) == if is_behind { @earned(balance.name) } else { -@earned(balance.name) }
   }
 
+  claim every name: Text {
+    @opposite(name, leaver) <= 0 or any balance in result { balance.name == name }
+  }
+
+  claim every i in 0..result.size {
+    every j in 0..i { @settles_before(result[j].name, result[i].name, leaver) }
+  }
+
   uneven = @balances.uneven()
   var others = uneven.filter(balance => balance.parts.negative != is_behind)
   proof other_side_covers(uneven, is_behind)
   spec unsorted = others
+  prove every balance in unsorted { size_of(balance) == @opposite(balance.name, leaver) }
+  prove every i in 0..unsorted.size {
+    every j in 0..i {
+      size_of(unsorted[j]) != size_of(unsorted[i]) or unsorted[j].name < unsorted[i].name
+    }
+  }
+
   others.sort_with((a, b) => a.parts.magnitude.compare(b.parts.magnitude) > 0)
   proof permutation_sum(others, unsorted, balance => size_of(balance))
   proof permutation_distinct(others, unsorted, balance => balance.name)
   others
+}
+
+// How far someone is on the other side of zero from the leaver, which is negative on the same side.
+spec fn Ledger.opposite(self, name: Text, leaver: Text) -> Int {
+  if @earned(leaver) < 0 { @earned(name) } else { -@earned(name) }
+}
+
+spec fn Ledger.settles_before(self, name: Text, other: Text, leaver: Text) -> Bool {
+  @opposite(name, leaver) > @opposite(other, leaver)
+    or (@opposite(name, leaver) == @opposite(other, leaver) and name < other)
 }
 
 spec fn other_party(payment: Payment, leaver: Str) -> Text {
