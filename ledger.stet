@@ -1,6 +1,6 @@
 // A group's records, and the standings that follow from them.
 
-part choosing, saving, settling, proofs/choosing
+part choosing, saving, settling, proofs/choosing, proofs/settling
 
 import big { Integer }
 import json { Json }

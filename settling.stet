@@ -33,6 +33,13 @@ pub fn Ledger.settlement(self, leaver: Str) -> List<Payment> {
       or payment.amount.in_parts(@scale()) == @opposite(other_party(payment, leaver), leaver)
   }
 
+  // I'm never asked for more payments than it takes: no smaller group could settle with me.
+  claim every group: List<Text> {
+    if has_no_repeats(group) and group.size < result.size {
+      group.sum(name => @opposite(name, leaver)) < @earned(leaver) * direction
+    }
+  }
+
   balance = @balances.get(leaver)
   is_behind = balance.sign() < 0
   others = @other_side(leaver, is_behind)
@@ -42,6 +49,9 @@ pub fn Ledger.settlement(self, leaver: Str) -> List<Payment> {
     invariant payments.sum(payment => payment.amount.in_parts(@scale())) + left.value()
       == @earned(leaver) * direction
     invariant payments.size == at
+    invariant at == 0 or others[..at - 1].sum(each => size_of(each)) < @earned(leaver) * direction
+    invariant left.value() == 0
+      or others[..at].sum(each => size_of(each)) + left.value() == @earned(leaver) * direction
     invariant every i, payment in payments {
       leaver == (if is_behind { payment.payer } else { payment.payee })
         and other_party(payment, leaver) == others[i].name
@@ -57,6 +67,15 @@ pub fn Ledger.settlement(self, leaver: Str) -> List<Payment> {
     (payer, payee) = if is_behind { (leaver, other.name[..]) } else { (other.name[..], leaver) }
     payments.push(Payment { payer, payee, amount: ratio(parts, @balances.scale) })
     left = left.sub(parts)
+  }
+
+  prove every group: List<Text> {
+    if has_no_repeats(group) and group.size < payments.size {
+      group.sum(name => @opposite(name, leaver))
+        <= others[..payments.size - 1].sum(each => size_of(each))
+    }
+  } by {
+    front_covers_most(self, leaver, others, payments.size - 1, group)
   }
 
   payments
@@ -115,32 +134,3 @@ spec fn other_party(payment: Payment, leaver: Str) -> Text {
 }
 
 spec fn size_of(balance: Balance) -> Int { balance.parts.magnitude.value() }
-
-// Since the balances add up to zero, those on one side cover any one on the other.
-proof fn other_side_covers(all: [Balance], is_behind: Bool) {
-  require all.sum(balance => balance.parts.value()) == 0
-
-  spec other_side =
-    all.filter(balance => balance.parts.negative != is_behind).sum(balance => size_of(balance))
-
-  claim other_side >= 0
-  claim every balance in all {
-    balance.parts.negative != is_behind or size_of(balance) <= other_side
-  }
-
-  sides_differ_by_total(all, is_behind)
-}
-
-proof fn sides_differ_by_total(all: [Balance], is_behind: Bool) {
-  spec other_side =
-    all.filter(balance => balance.parts.negative != is_behind).sum(balance => size_of(balance))
-  spec total = all.sum(balance => balance.parts.value())
-  spec own_side = if is_behind { other_side - total } else { other_side + total }
-
-  claim own_side >= 0
-  claim every balance in all {
-    balance.parts.negative != is_behind or size_of(balance) <= own_side
-  }
-
-  if all.size > 0 { sides_differ_by_total(all[..all.size - 1], is_behind) }
-}
