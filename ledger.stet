@@ -30,6 +30,8 @@ pub fn Ledger.record(edit self, id: Str, take entry: Entry) fails Problem {
   claim if succeeds { @get(id) == old entry } else { identical(self, old self) }
   claim every other: Text { other == id or @get(other) == (old self).get(other) }
 
+  claim if succeeds { fits(old entry, @scale()) }
+
   // Each standing moves by the entry's effect. The products put both over one denominator.
   claim if succeeds {
     every name: Text {

@@ -1,10 +1,10 @@
 // Rules about several calls, each stated on a function that makes them. This file is only here for
 // its proofs, and the package's users can't import it.
 
-import ./entries { Entry }
-import ./fraction { equal_ratios }
-import ./ledger { Ledger, standings_follow_from_records }
-import ./posting { effect }
+import ./entries { Entry, has_no_repeats }
+import ./fraction { Fraction, equal_ratios }
+import ./ledger { Ledger, moved_by, standings_follow_from_records }
+import ./posting { effect, effect_scales, fits }
 
 // Records an entry, and returns how a person's standing compares with what it was. Missing an
 // occasion never changes it.
@@ -71,4 +71,76 @@ pub fn correct_later(
     original.scale(),
   )
   mended.compare(right)
+}
+
+// Records the settlement that's suggested for a leaver, under any new ids, and returns where the
+// leaver then stands.
+pub fn leave(edit ledger: Ledger, leaver: Text, ids: [Text]) -> Fraction {
+  spec start = old ledger
+
+  require ids.size >= ledger.settlement(leaver).size
+  proved require has_no_repeats(ids), every id in ids { ledger.get(id) is none }
+
+  claim succeeds and result.numerator.value() == 0
+
+  // Everyone ends up between zero and where they stood. The products put both over one denominator.
+  claim every name: Text {
+    min(start.earned(name), 0) * ledger.scale()
+      <= ledger.earned(name) * start.scale()
+      <= max(start.earned(name), 0) * ledger.scale()
+  }
+
+  payments = ledger.settlement(leaver)
+  for at, payment in payments {
+    invariant every id in ids[at..] { ledger.get(id) is none }
+    invariant every name: Text {
+      ledger.earned(name) * start.scale()
+        == (start.earned(name) + moved_by(payments[..at], name, start.scale())) * ledger.scale()
+    }
+
+    spec before = ledger
+    ledger.record(ids[at], :payment(payment))
+    prove every name: Text {
+      ledger.earned(name) * start.scale()
+        == (
+          start.earned(name) + moved_by(payments[..at], name, start.scale())
+            + effect(:payment(payment), name, start.scale())
+        ) * ledger.scale()
+    } by {
+      effect_adds(
+        :payment(payment),
+        name,
+        start.earned(name) + moved_by(payments[..at], name, start.scale()),
+        start.scale(),
+        before,
+        ledger,
+      )
+    }
+  }
+
+  // These two steps spare the prover a long search.
+  prove ledger.earned(leaver) * start.scale() == 0
+  prove ledger.earned(leaver) == 0
+  ledger.standing(leaver)
+}
+
+// A standing of parts/scale moves by an entry's effect at that scale, however the ledger's own
+// parts are cut meanwhile.
+proof fn effect_adds(
+  entry: Entry,
+  name: Text,
+  parts: Int,
+  scale: Int,
+  before: Ledger,
+  after: Ledger,
+) {
+  require scale > 0, fits(entry, scale), fits(entry, after.scale())
+  require before.earned(name) * scale == parts * before.scale()
+  require (after.earned(name) - effect(entry, name, after.scale())) * before.scale()
+    == before.earned(name) * after.scale()
+
+  claim after.earned(name) * scale == (parts + effect(entry, name, scale)) * after.scale()
+
+  effect_scales(entry, scale, after.scale())
+  effect_scales(entry, after.scale(), scale)
 }

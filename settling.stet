@@ -40,6 +40,15 @@ pub fn Ledger.settlement(self, leaver: Str) -> List<Payment> {
     }
   }
 
+  // The payments can be recorded. Together they'd even the leaver, and push nobody past zero.
+  claim every payment in result { Entry.payment(payment).is_valid() }
+  claim @earned(leaver) + moved_by(result, leaver, @scale()) == 0
+  claim every name: Text {
+    min(@earned(name), 0)
+      <= @earned(name) + moved_by(result, name, @scale())
+      <= max(@earned(name), 0)
+  }
+
   balance = @balances.get(leaver)
   is_behind = balance.sign() < 0
   others = @other_side(leaver, is_behind)
@@ -78,6 +87,7 @@ pub fn Ledger.settlement(self, leaver: Str) -> List<Payment> {
     front_covers_most(self, leaver, others, payments.size - 1, group)
   }
 
+  proof payments_move_toward_zero(self, leaver, payments)
   payments
 }
 
@@ -117,6 +127,11 @@ fn Ledger.other_side(self, leaver: Str, is_behind: Bool) -> List<Balance> {
   proof permutation_sum(others, unsorted, balance => size_of(balance))
   proof permutation_distinct(others, unsorted, balance => balance.name)
   others
+}
+
+// What these payments add to a person's standing, in parts.
+pub spec fn moved_by(payments: [Payment], name: Text, scale: Int) -> Int {
+  payments.sum(payment => effect(:payment(payment), name, scale))
 }
 
 // How far someone is on the other side of zero from the leaver, which is negative on the same side.

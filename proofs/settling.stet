@@ -96,3 +96,30 @@ proof fn excess_is_in_front(
     sum_bounds(front, _ => level, level, level)
   }
 }
+
+// The leaver is moved by all of the payments, and anyone else by at most one.
+proof fn payments_move_toward_zero(ledger: Ledger, leaver: Text, payments: [Payment]) {
+  spec scale = ledger.scale()
+  spec direction = if ledger.earned(leaver) < 0 { -1 } else { 1 }
+
+  require payments.all_distinct(payment => other_party(payment, leaver))
+  require every payment in payments {
+    leaver == (if ledger.earned(leaver) < 0 { payment.payer } else { payment.payee })
+      and 0
+        < payment.amount.in_parts(scale)
+        <= ledger.opposite(other_party(payment, leaver), leaver)
+  }
+
+  claim moved_by(payments, leaver, scale)
+    == -direction * payments.sum(payment => payment.amount.in_parts(scale))
+  claim every name: Text {
+    name == leaver or moved_by(payments, name, scale) == 0 or any payment in payments {
+      other_party(payment, leaver) == name
+        and moved_by(payments, name, scale) == direction * payment.amount.in_parts(scale)
+    }
+  }
+
+  if payments.size > 0 {
+    payments_move_toward_zero(ledger, leaver, payments[..payments.size - 1])
+  }
+}

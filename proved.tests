@@ -1,0 +1,28 @@
+// A claim says nothing about a call that panics, so these show that each function gets to its end.
+
+import ./entries { Attendee, Occasion }
+
+fn trip(present: Str, driver: Str) -> Entry {
+  attendees = present.words().map(name => Attendee { name })
+  :occasion(Occasion { attendees, servers: ["{driver}"] })
+}
+
+fn monday() -> Ledger {
+  var ledger = Ledger.new()
+  ledger.record("mon", trip("Ann Bob Cy", "Ann"))
+  ledger
+}
+
+expect record_occasion(monday(), "tue", trip("Ann Bob", "Bob"), "Cy") == 0
+expect record_occasion(monday(), "tue", trip("Ann Bob", "Bob"), "Bob") == 1
+
+test "a record can be corrected after a later one" {
+  later: List<(Text, Entry)> = [("wed", trip("Bob Cy", "Cy"))]
+  expect correct_later(monday(), "tue", trip("Ann Cy", "Cy"), trip("Ann Bob", "Bob"), later, "Cy")
+    == 0
+}
+
+test "anyone can leave" {
+  var ledger = monday()
+  expect leave(edit ledger, each("Ann", "Bob", "Stranger"), ["first", "second"]) == Fraction(0)
+}
