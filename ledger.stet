@@ -19,6 +19,7 @@ pub data Standing { name: Text, turns: Fraction }
 
 pub fn Ledger.new() -> Ledger {
   claim every id: Text { result.get(id) is none }
+  claim result.ids().is_empty()
 
   Ledger { records: Map(), balances: Balances.new() }
 }
@@ -29,7 +30,7 @@ pub fn Ledger.record(edit self, id: Str, take entry: Entry) fails Problem {
   claim succeeds == ((old self).get(id) is none and (old entry).is_valid())
   claim if succeeds { @get(id) == old entry } else { identical(self, old self) }
   claim every other: Text { other == id or @get(other) == (old self).get(other) }
-
+  claim if succeeds { @ids() == (old self).ids() + [id] }
   claim if succeeds { fits(old entry, @scale()) }
 
   // Each standing moves by the entry's effect. The products put both over one denominator.
@@ -52,6 +53,7 @@ pub fn Ledger.correct(edit self, id: Str, take entry: Entry) fails Problem {
   claim succeeds == ((old self).get(id) is not none and (old entry).is_valid())
   claim if succeeds { @get(id) == old entry } else { identical(self, old self) }
   claim every other: Text { other == id or @get(other) == (old self).get(other) }
+  claim @ids() == (old self).ids()
 
   mistake = @records.get(id) else fail :no_such_record(id)
   entry.check()
@@ -67,6 +69,7 @@ pub fn Ledger.erase(edit self, id: Str) fails Problem {
   claim succeeds == ((old self).get(id) is not none)
   claim if succeeds { @get(id) is none } else { identical(self, old self) }
   claim every other: Text { other == id or @get(other) == (old self).get(other) }
+  claim if succeeds { @ids() == (old self).ids().filter(other => other != id) }
 
   mistake = @records.get(id) else fail :no_such_record(id)
   post(edit @balances, mistake, times: -1)
@@ -79,11 +82,17 @@ pub fn Ledger.erase(edit self, id: Str) fails Problem {
     total_without(before, @records, id, name, @scale())
   }
 
+  proof ids_without(before.entry_list(), id)
   prove every entry in @records.values() { fits(entry, @scale()) }
 }
 
 // Returns the ids in the order that they were recorded. A corrected record keeps its place.
-pub fn Ledger.ids(self) -> List<Text> { @records.keys() }
+pub fn Ledger.ids(self) -> List<Text> {
+  claim has_no_repeats(result)
+  claim every id: Text { result.has(id) == (@get(id) is not none) }
+
+  @records.keys()
+}
 
 pub fn Ledger.get(self, id: Str) -> Entry? { @records.get(id) }
 
@@ -200,6 +209,13 @@ proof fn total_without(
 
   claim total_effect(after.values(), name, scale)
     == total_effect(before.values(), name, scale) - effect(before[id], name, scale)
+}
+
+proof fn ids_without(records: [MapEntry<Text, Entry>], id: Text) {
+  claim records.filter(record => record.key != id).map(record => record.key)
+    == records.map(record => record.key).filter(other => other != id)
+
+  if records.size > 0 { ids_without(records[..records.size - 1], id) }
 }
 
 // However two ledgers came by their records, and in whatever order, the same records give the same
