@@ -9,6 +9,8 @@ data SavedRecord { id: Text, entry: Entry }
 pub SavedRecord is Json { is_saved = true }
 
 fn can_be_recorded(entry: Entry) -> Bool {
+  claim result == entry.is_valid()
+
   entry.check() catch _ { return false }
   true
 }
@@ -16,14 +18,39 @@ fn can_be_recorded(entry: Entry) -> Bool {
 pub Ledger is StandIn {
   rejection = "must not have two records with the same id"
 
-  fn stand_in(self) -> List<SavedRecord> { @records.map((id, entry) => SavedRecord { id, entry }) }
+  fn stand_in(self) -> List<SavedRecord> {
+    claim @has_just(result)
+
+    @records.map((id, entry) => SavedRecord { id, entry })
+  }
 
   fn from_stand_in(take records: List<SavedRecord>) -> Ledger? {
+    claim (result is not none) == (old records).all_distinct(record => record.id)
+    claim if result is some(ledger) { ledger.has_just(old records) }
+
     var ledger = Ledger.new()
-    for SavedRecord { id, entry } in take records {
+    for at, SavedRecord { id, entry } in take records {
+      invariant ledger.has_just((old records)[..at])
+
       ledger.record(id, entry) catch _ { return none }
     }
 
     ledger
+  }
+}
+
+// Whether these are the ledger's records, in its order.
+spec fn Ledger.has_just(self, saved: [SavedRecord]) -> Bool {
+  @ids() == saved.map(record => record.id)
+    and every record in saved { @get(record.id) == record.entry }
+}
+
+// Any ledger is rebuilt from what it saves, with the same records in the same order. Writing those
+// as JSON and reading them again is only tested.
+pub proof fn reads_back(ledger: Ledger) {
+  claim if Ledger.from_stand_in(ledger.stand_in()) returns rebuilt {
+    rebuilt is some(loaded)
+      and loaded.ids() == ledger.ids()
+      and every id: Text { loaded.get(id) == ledger.get(id) }
   }
 }
