@@ -1,7 +1,7 @@
 // Exact fractions of any size. A group whose size varies from 1 to 43 already needs a denominator
 // that doesn't fit in an Int.
 
-import big { Integer }
+import big { Integer, is_rounded_quotient }
 import system
 
 // Always in lowest terms, so `==` compares values.
@@ -43,6 +43,11 @@ pub fn divide_exactly(dividend: Integer, divisor: Integer) -> Integer {
 }
 
 pub fn Fraction.add(self, other: Fraction) -> Fraction {
+  claim result.is_ratio(
+    @numerator.value() * other.denominator.value() + other.numerator.value() * @denominator.value(),
+    @denominator.value() * other.denominator.value(),
+  )
+
   ratio(
     @numerator.mul(other.denominator).add(other.numerator.mul(@denominator)),
     @denominator.mul(other.denominator),
@@ -50,21 +55,36 @@ pub fn Fraction.add(self, other: Fraction) -> Fraction {
 }
 
 pub fn Fraction.mul(self, other: Fraction) -> Fraction {
+  claim result.is_ratio(
+    @numerator.value() * other.numerator.value(),
+    @denominator.value() * other.denominator.value(),
+  )
+
   ratio(@numerator.mul(other.numerator), @denominator.mul(other.denominator))
 }
 
 // Returns -1, 0 or 1, as this fraction is less than, equal to or greater than the other.
 pub fn Fraction.compare(self, other: Fraction) -> Int {
   claim (result == 0) == @is_ratio(other.numerator.value(), other.denominator.value())
+  claim -1 <= result <= 1
+  claim (result < 0)
+    == (@numerator.value() * other.denominator.value()
+      < other.numerator.value() * @denominator.value())
 
   @numerator.mul(other.denominator).compare(other.numerator.mul(@denominator))
 }
 
 // Returns -1, 0 or 1, as this fraction is negative, zero or positive.
-pub fn Fraction.sign(self) -> Int { @numerator.sign() }
+pub fn Fraction.sign(self) -> Int {
+  claim result == @numerator.value().clamp(-1, 1)
+
+  @numerator.sign()
+}
 
 // Returns a whole number, such as the cents to hand over.
 pub fn Fraction.rounded(self, rounding: Round = :half_even) -> Integer {
+  claim is_rounded_quotient(result.value(), @numerator.value(), @denominator.value(), rounding)
+
   @numerator.div_rounded(@denominator, rounding) else panic("a denominator is never zero")
 }
 

@@ -32,3 +32,13 @@ test "a sum stays exact when it outgrows an Int" {
   for n in 1..=50 { sum = sum.add(Fraction(1, n)) }
   expect "{sum}" == "13943237577224054960759/3099044504245996706400"
 }
+
+test "a fraction is in lowest terms and compares exactly, however long its parts" {
+  zeros = "0".repeat(each(19, 40, 100))
+  third = Fraction.read("1{zeros}/3{zeros}") else panic("it's a fraction")
+  just_over = Fraction.read("1{zeros}1/3{zeros}0") else panic("it's a fraction")
+  expect third == Fraction(1, 3)
+  expect just_over.compare(third) == 1 and third.compare(just_over) == -1
+  expect "{just_over.add(Fraction(-1, 3))}" == "1/3{zeros}0"
+  expect just_over.mul(Fraction(-1)).sign() == -1
+}
