@@ -61,6 +61,18 @@ test "a group that can't be served is refused" {
     )
 }
 
+test "a refusal says how many seats are missing" {
+  riders = List.filled_by(each(1, 3, 40), n => car("p{n}", 4, :exempt))
+  expect sample().choose(riders + [car("Ann", 1)]) fails :too_little_room(short_by)
+    and short_by == riders.size
+}
+
+test "a name that's listed twice is refused, even if it's exempt or isn't needed" {
+  expect sample().choose(group("Ann Dee") + [car("Ann", 4, each(Role.all))]) fails :listed_twice(
+    "Ann"
+  )
+}
+
 test "a group that never changes takes turns in rotation" {
   var ledger = Ledger.new(), drivers = List<Text>()
   for day in 0..6 {

@@ -2,7 +2,7 @@
 // whole history for each answer.
 
 import json
-import turns { Attendee, Capacity, Entry, Fraction, Ledger, Occasion, Payment, Role }
+import turns { Attendee, Capacity, Entry, Fraction, Ledger, Occasion, Payment, Problem, Role }
 
 // The model counts in these parts of a turn, which any group of up to eight can share.
 const whole = 840
@@ -164,7 +164,10 @@ test "the choice agrees with the model" (steps: List<Step>, offers: [Offer?; 8])
   })
 
   recommended = model_pick(parts, offers, false) else {
-    expect ledger.choose(attendees) fails :nobody_able | :too_little_room(_)
+    able = attendees.filter(attendee => attendee.role != :exempt)
+    short_by = attendees.size - able.sum(attendee => attendee.capacity else attendees.size)
+    expected: Problem = if able.is_empty() { :nobody_able } else { :too_little_room(short_by) }
+    expect ledger.choose(attendees) fails problem and problem == expected
     return
   }
 
