@@ -21,6 +21,7 @@ pub Ledger is StandIn {
   fn stand_in(self) -> List<SavedRecord> {
     claim @has_just(result)
 
+    // allow(slow-guard): checking an entry takes no longer than writing it.
     @records.map((id, entry) => SavedRecord { id, entry })
   }
 

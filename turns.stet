@@ -2,6 +2,9 @@
 
 pub module
 
+// This has the gate prove that no count or capacity overflows, and that each index is in range.
+must only panic explicitly
+
 import ./entries
 import ./fraction
 import ./ledger
