@@ -10,7 +10,7 @@
 1. The standings add up to exactly zero.
 2. Everyone present is charged the same exact share, and those who served are credited with the whole burden.
 3. Missing an occasion never changes my standing.
-4. The first recommendation is an able attendee who is furthest behind. More are added only while the group can't be carried, and I'm never picked while I'm exempt or away.
+4. The first recommendation is an able attendee who is furthest behind. More are added only while the group can't be carried, and I'm never picked while I'm exempt or away, or made to serve while a volunteer sits out.
 5. Correcting an old record gives the same standings as recording it correctly in the first place.
 6. A suggested settlement brings the leaver to exactly zero, and pushes nobody past zero.
 7. A call that's refused changes nothing, and no record is counted twice.

@@ -58,16 +58,37 @@ demo/main.stet goes through a week in a carpool, with a volunteer, a day with tw
 Only `erase`, `ids` and saving go through the whole history. Choosing and recording 100,000 occasions for a group of ten takes about 0.3 seconds.
 
 ## What's proved
+**Standings**
 - The standings add up to exactly zero.
 - Each standing is exactly the person's credits less their equal shares, plus what they paid less what they were paid, over the records as they now stand.
 - Recording an occasion that someone missed never changes their standing.
 - Ledgers with the same records have the same standings, so correcting an old record gives the same standings as recording it correctly at first.
-- The first recommendation is an able attendee who is furthest behind, and nobody is recommended while someone able and further behind is passed over.
-- Neither the recommended nor the servers include anyone who is exempt or away, or anyone twice. Each list can carry the group, and couldn't without its last person. `choose` fails only if a name is repeated, nobody is there, or all who are able can't carry the group.
-- A settlement's payments add up to exactly what the leaver owes or is owed. Each is with a different person on the other side of zero, and is no more than that person's own standing.
-- `record`, `correct` and `erase` leave every other record alone, and change nothing if they fail. An id that's in use is refused.
+- `standings` lists everyone who isn't at zero once, from the furthest behind, with ties by name in byte order.
 
-The proofs cover calls that return. They rely on dividing by a greatest common divisor leaving no remainder, which is checked on every call.
+**Choosing**
+- The first recommendation is an able attendee who is furthest behind, and each later one is the furthest behind of those left. A tie goes to whoever is listed first.
+- The servers are picked in the same way, but with every volunteer before anyone else. Nobody is made to serve while a volunteer sits out, and with no volunteers, the servers are those recommended.
+- Neither the recommended nor the servers include anyone who is exempt or away, or anyone twice. Each list can carry the group, and couldn't without its last person. `choose` fails only if a name is repeated, nobody is there, or all who are able can't carry the group.
+
+**Settling**
+- A settlement's payments add up to exactly what the leaver owes or is owed. Each is with a different person on the other side of zero, and is no more than that person's own standing.
+- They start with whoever is furthest on the other side, with ties by name in byte order, and each but the last brings that person to zero. No smaller group could settle with the leaver without someone passing zero.
+- Recording them under new ids always succeeds, if the ledger hasn't changed since they were suggested. The leaver then stands at exactly zero, and everyone else is between zero and where they stood.
+
+**Records**
+- `record`, `correct` and `erase` leave every other record alone, and change nothing if they fail. An id that's in use is refused.
+- `ids` lists each record once, in the order recorded, and a corrected record keeps its place.
+- From the list of records that it saves, a ledger is rebuilt with the same records in the same order. Turning that list into JSON and back is only tested.
+
+**Numbers**
+- A fraction's `add`, `mul`, `compare` and `sign` are exact, and `rounded` rounds as it's asked to.
+- No sum in this package overflows, and no index is out of range.
+
+The proofs cover calls that return, and take the claims of `big` and the standard library as given. Two things are checked on every call, and panic if they're false: that dividing by a greatest common divisor leaves no remainder, and that the denominator which you give `Fraction(…)` is positive.
 
 ## What's only tested
-Against a plain model: that volunteers serve first, how ties are broken, the order of the standings and the ids, that a settlement uses the fewest payments, and that a saved ledger reads back the same. By examples and generated inputs: which `Problem` is reported, and a fraction's lowest terms, text and arithmetic.
+- That a ledger's JSON reads back the same, with any role, capacity, name or amount, and that a file with an invalid record is refused.
+- That a fraction is in lowest terms, which `==` on fractions relies on, and how it's written and read as text.
+- Which `Problem` is reported, and its sentence.
+
+The tests also compare the package with a plain model of eight people (tests/model.tests), and try a crowd of sixty whose standings don't fit in an Int (tests/crowd.tests).
