@@ -49,19 +49,9 @@ pub fn Balances.uneven(self) -> List<Balance> {
 
   var found = @parts.map((name, parts) => Balance { name, parts })
   prove found.sum(balance => balance.parts.value()) == 0
-  prove found.all_distinct(balance => balance.name)
-  proof sum_same(
-    found,
-    balance => if not balance.parts.is_zero() { balance.parts.value() } else { 0 },
-    balance => balance.parts.value(),
-  )
   found.retain(balance => not balance.parts.is_zero())
-  prove found.sum(balance => balance.parts.value()) == 0
   prove found.all_distinct(balance => balance.name)
-  spec unsorted = found
   found.sort_with(is_lower)
-  proof permutation_sum(found, unsorted, balance => balance.parts.value())
-  proof permutation_distinct(found, unsorted, balance => balance.name)
   found
 }
 

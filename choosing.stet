@@ -78,6 +78,8 @@ pub fn Ledger.choose(self, attendees: [Attendee]) -> Choice fails Problem {
   proof front_is_next(self, recommended, queue, attendees, false)
   proof front_is_next(self, servers, serving_order, attendees, true)
   proof front_is_just_enough(recommended, queue, attendees)
+
+  // The servers are the front of their own line, so the same reason holds for them.
   proof front_is_just_enough(servers, serving_order, attendees)
   prove if serving_order == queue { servers == recommended } by {
     one_shortest_front(recommended, servers, queue, attendees.size)

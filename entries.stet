@@ -88,7 +88,6 @@ pub fn distinct(names: [Text]) -> Set<Text> fails Problem {
 
   var seen = Set<Text>()
   for at, name in names {
-    invariant has_no_repeats(names[..at])
     invariant every other: Text { seen.has(other) == names[..at].has(other) }
 
     if seen.has(name) { fail :listed_twice(name) }

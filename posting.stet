@@ -99,26 +99,14 @@ fn share_out(edit balances: Balances, burden: Integer, charged: [Text], credited
   proof division_is_unique(scale, credited.size, credit.value(), 0)
   prove every name: Text {
     charged.count_of(name) == if charged.has(name) { 1 } else { 0 }
-  } by {
-    counted_once(charged, name)
   }
 
   // As with the charge, nobody is listed twice, so each gets just one share.
   prove every name: Text {
     credited.count_of(name) == if credited.has(name) { 1 } else { 0 }
-  } by {
-    counted_once(credited, name)
   }
 
   balances.transfer(charged, charge.mul(burden), credited, credit.mul(burden))
-}
-
-proof fn counted_once(names: [Text], name: Text) {
-  require has_no_repeats(names)
-
-  claim names.count_of(name) == if names.has(name) { 1 } else { 0 }
-
-  if names.size > 0 { counted_once(names[..names.size - 1], name) }
 }
 
 // An entry has the same effect, as a fraction of a turn, when the parts are cut finer.

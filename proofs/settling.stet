@@ -86,14 +86,10 @@ proof fn excess_is_in_front(
   if group.last() is some(last) {
     rest = group[..group.size - 1]
     if front.find_where(balance => balance.name == last) is some(at) {
-      sum_without(front, at, each => size_of(each))
       excess_is_in_front(ledger, leaver, front.without(at), level, rest)
     } else {
       excess_is_in_front(ledger, leaver, front, level, rest)
     }
-  } else {
-    sum_le(front, _ => level, each => size_of(each))
-    sum_bounds(front, _ => level, level, level)
   }
 }
 
