@@ -15,3 +15,11 @@ test "the parts are no finer than they have to be" {
   for ways in [4, 6, 4, 3, 12] { balances.refine(whole(ways)) }
   expect balances.scale == whole(12)
 }
+
+test "someone who is even again takes up no room" {
+  var balances = Balances.new()
+  balances.transfer(["Guest", "Bob"], whole(1), ["Ann"], whole(2))
+  balances.transfer(["Ann"], whole(1), ["Guest"], whole(1))
+  balances.transfer(["Cy"], whole(0), ["Dee"], whole(0))
+  expect balances.parts.keys().sorted() == ["Ann", "Bob"]
+}

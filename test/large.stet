@@ -1,4 +1,4 @@
-// Runs far more than any real group would: a long history, and then a very large group.
+// Runs far more than any real group would: a long history, a very large group, and many guests.
 
 import json
 import random
@@ -41,7 +41,25 @@ fn run(people: Size, days: Size) {
   )
 }
 
+// Each guest rides once, settles and leaves. That takes well under a second, and would take over a
+// minute if each settlement went through everyone who came before.
+fn run_guests(guests: Size) {
+  start = Clock.monotonic()
+  var ledger = Ledger.new()
+  for n in 0..guests {
+    guest = "guest {n}"
+    attendees: List<Attendee> = [Attendee { name: "host" }, Attendee { name: guest }]
+    ledger.record("{guest} rides", :occasion(Occasion { attendees, servers: ["host"] }))
+    for payment in ledger.settlement(guest) { ledger.record("{guest} pays", :payment(payment)) }
+    confirm(ledger.standings().is_empty(), "everyone is even")
+    confirm(Clock.monotonic() - start < 30s, "guests who have left don't slow the ledger down")
+  }
+
+  Console.print("{guests} guests: {Clock.monotonic() - start}")
+}
+
 fn main() {
   run(people: 10, days: 100_000)
   run(people: 1_000, days: 1_000)
+  run_guests(100_000)
 }
