@@ -8,6 +8,9 @@ pub type Balances { pub readonly scale: Integer, parts: Map<Text, Integer> }
   claim @scale.value() > 0
   claim @parts.values().sum(balance => balance.value()) == 0
 
+  // Nobody who is even is kept, so those who have come and gone cost no time.
+  claim every _, balance in @parts { balance.value() != 0 }
+
 pub data Balance { name: Text, parts: Integer }
 
 pub fn Balances.new() -> Balances {
