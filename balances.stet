@@ -9,7 +9,7 @@ pub type Balances { pub readonly scale: Integer, parts: Map<Text, Integer> }
   claim @parts.values().sum(balance => balance.value()) == 0
 
   // Nobody who is even is kept, so those who have come and gone cost no time.
-  claim every _, balance in @parts { balance.value() != 0 }
+  claim has_no_zeros(@parts)
 
 pub data Balance { name: Text, parts: Integer }
 
@@ -52,7 +52,6 @@ pub fn Balances.uneven(self) -> List<Balance> {
 
   var found = @parts.map((name, parts) => Balance { name, parts })
   prove found.sum(balance => balance.parts.value()) == 0
-  found.retain(balance => not balance.parts.is_zero())
   prove found.all_distinct(balance => balance.name)
   found.sort_with(is_lower)
   found
@@ -121,6 +120,7 @@ fn multiply_each(edit parts: Map<Text, Integer>, factor: Integer) {
 
 fn add_to_each(edit parts: Map<Text, Integer>, names: [Text], amount: Integer) {
   claim total(parts) == total(old parts) + names.size * amount.value()
+  claim if has_no_zeros(old parts) { has_no_zeros(parts) }
 
   claim every name: Text {
     balance_in(parts, name) == balance_in(old parts, name) + names.count_of(name) * amount.value()
@@ -128,13 +128,15 @@ fn add_to_each(edit parts: Map<Text, Integer>, names: [Text], amount: Integer) {
 
   for at, name in names {
     invariant total(parts) == total(old parts) + at * amount.value()
+    invariant if has_no_zeros(old parts) { has_no_zeros(parts) }
 
     invariant every other: Text {
       balance_in(parts, other)
         == balance_in(old parts, other) + names[..at].count_of(other) * amount.value()
     }
 
-    parts[name] = if parts.get(name) is some(balance) { balance.add(amount) } else { amount }
+    sum = if parts.get(name) is some(balance) { balance.add(amount) } else { amount }
+    if sum.is_zero() { parts.swap_remove(name) } else { parts[name] = sum }
   }
 }
 
@@ -155,6 +157,10 @@ pub spec fn Balances.refines(self, coarser: Balances) -> Bool {
 
 spec fn balance_in(parts: Map<Text, Integer>, name: Str) -> Int {
   if parts.get(name) is some(balance) { balance.value() } else { 0 }
+}
+
+spec fn has_no_zeros(parts: Map<Text, Integer>) -> Bool {
+  every _, balance in parts { balance.value() != 0 }
 }
 
 spec fn total(parts: Map<Text, Integer>) -> Int { parts.values().sum(balance => balance.value()) }
