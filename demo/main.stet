@@ -20,6 +20,8 @@ fn print_standings(ledger: Ledger) {
   Console.print("  {standings.join(", ")}")
 }
 
+fn load(saved: Str) -> Ledger { json.decode<Ledger>(saved) }
+
 fn main() {
   ann = Attendee { name: "Ann", capacity: 4 }
   bob = Attendee { name: "Bob", capacity: 4 }
@@ -45,5 +47,5 @@ fn main() {
 
   Console.print("Saved and read back")
   saved = json.encode(ledger)
-  print_standings(json.decode<Ledger>(saved))
+  print_standings(load(saved))
 }

@@ -22,3 +22,9 @@ test "the demo tells the story of a week" {
 
     """
 }
+
+test "a saved ledger with a misspelled field is refused, and isn't read with other standings" {
+  saved = `[{"id":"lunch","entry":{"type":"occasion","attendees":[{"name":"Ann"},{"name":"Bob"}],"servers":["Ann"],"burden":900}}]`
+  expect "{load(saved).standing("Ann")}" == "450"
+  expect load(saved.replace("burden", "Burden")) fails json.Error { .. }
+}
