@@ -53,7 +53,7 @@ demo/main.stet goes through a week in a carpool, with a volunteer, a day with tw
 - `burden` is a whole number for the whole occasion, and is 1 by default. Use any unit, such as turns, kilometers or cents, but keep to one in each ledger. Several servers share the credit equally. To credit them unequally, record an occasion for each.
 - A call that's refused fails with a `Problem`, which prints as a sentence, and changes nothing.
 - A `Fraction` prints as `-2/3`, and has `add`, `mul`, `compare`, `sign` and `rounded`. At 900 cents a turn, a payment is `payment.amount.mul(Fraction(900)).rounded()` cents.
-- To save a ledger, use `json.encode(ledger)` and `json.decode<Ledger>(text)`. The package itself uses no files, clock or network.
+- To save a ledger, use `json.encode(ledger)` and `json.decode_saved<Ledger>(text)`. Don't use plain `json.decode`, which skips a field that it doesn't know, and so reads a misspelled `burden` as 1. The package itself uses no files, clock or network.
 
 Only `erase`, `ids` and saving go through the whole history. Choosing and recording 100,000 occasions for a group of ten takes about 0.3 seconds.
 

@@ -20,7 +20,8 @@ fn print_standings(ledger: Ledger) {
   Console.print("  {standings.join(", ")}")
 }
 
-fn load(saved: Str) -> Ledger { json.decode<Ledger>(saved) }
+// Unlike `json.decode`, this refuses a field that it doesn't know, which the next save would lose.
+fn load(saved: Str) -> Ledger { json.decode_saved<Ledger>(saved) }
 
 fn main() {
   ann = Attendee { name: "Ann", capacity: 4 }

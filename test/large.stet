@@ -34,7 +34,7 @@ fn run(people: Size, days: Size) {
   var sum = Fraction(0)
   for standing in standings { sum = sum.add(standing.turns) }
   confirm(sum == Fraction(0), "the standings add up to zero")
-  confirm(json.decode<Ledger>(json.encode(ledger)).standings() == standings, "it reads back")
+  confirm(json.decode_saved<Ledger>(json.encode(ledger)).standings() == standings, "it reads back")
 
   Console.print(
     "{people} people, {days} days: {recorded - start} to choose and record, {Clock.monotonic() - recorded} for the rest"

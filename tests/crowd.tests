@@ -104,7 +104,7 @@ test "a long history keeps its order, and reads back" {
   var ledger = crowd(0)
   ledger.correct("7", ledger.get("50") else panic("it was recorded"))
   ledger.erase("1")
-  loaded = json.decode<Ledger>(json.encode(ledger))
+  loaded = json.decode_saved<Ledger>(json.encode(ledger))
   expect ledger.ids() == List.filled_by(people - 1, n => "{n + 2}") and loaded.ids() == ledger.ids()
   expect loaded.standings() == ledger.standings()
 }

@@ -202,7 +202,7 @@ test "a recorded settlement evens the leaver, and moves others only toward zero"
 
 test "a ledger reads back with the same records and standings" (steps: List<Step>) {
   (ledger, _) = play(steps)
-  loaded = json.decode<Ledger>(json.encode(ledger))
+  loaded = json.decode_saved<Ledger>(json.encode(ledger))
   expect loaded.ids() == ledger.ids() and loaded.ids().all(id => loaded.get(id) == ledger.get(id))
   expect loaded.standings() == ledger.standings()
 }

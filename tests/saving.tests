@@ -15,15 +15,16 @@ test "a ledger is saved as its records" {
   ledger.record("mon", :occasion(Occasion { attendees, servers: ["Ann"], burden: 3 }))
   ledger.record("cash", payment("Bob", "Ann", Fraction(1, 3)))
   expect json.encode(ledger) == "[{monday},{cash}]"
-  expect table_of(json.decode<Ledger>("[{monday},{cash}]")) == "Bob -7/6, Ann 7/6"
+  expect table_of(json.decode_saved<Ledger>("[{monday},{cash}]")) == "Bob -7/6, Ann 7/6"
 }
 
 fn expect_to_read_back(id: Str, entry: Entry) {
   var ledger = Ledger.new()
   ledger.record(id, entry)
-  loaded = json.decode<Ledger>(json.encode(ledger))
+  loaded = json.decode_saved<Ledger>(json.encode(ledger))
   expect loaded.ids() == ledger.ids() and loaded.get(id) == entry
   expect loaded.standings() == ledger.standings()
+  expect json.decode<Ledger>(json.encode(ledger)).get(id) == entry
 }
 
 test "an occasion reads back, whatever its server's role and room, and whatever its burden" {
@@ -54,14 +55,14 @@ test "a payment reads back, from nothing to one with thousands of digits" {
 }
 
 test "a ledger that's read back still refuses an id that's in use, and can be corrected" {
-  var ledger = json.decode<Ledger>("[{monday},{cash}]")
+  var ledger = json.decode_saved<Ledger>("[{monday},{cash}]")
   expect ledger.record("mon", occasion("Ann Bob", "Bob")) fails :id_in_use("mon")
   ledger.correct("mon", occasion("Ann Bob", "Bob"))
   expect table_of(ledger) == "Ann -5/6, Bob 5/6"
 }
 
 fn refusal(text: Str) -> Text {
-  _ = json.decode<Ledger>(text) catch e { return "{e}" }
+  _ = json.decode_saved<Ledger>(text) catch e { return "{e}" }
   "accepted"
 }
 
