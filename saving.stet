@@ -1,5 +1,8 @@
 // A ledger is saved as its records alone. The standings are worked out again when it's read, so a
 // file can't hold ones that disagree with its history.
+//
+// So `stet accept` records the code that rebuilds a ledger, both here and in each program that
+// saves one. If a change makes stet report `old-bytes` here, it will there too when they upgrade.
 
 part of ledger
 
