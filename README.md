@@ -80,6 +80,9 @@ Only `erase`, `ids` and saving go through the whole history. Choosing and record
 - `ids` lists each record once, in the order recorded, and a corrected record keeps its place.
 - From the list of records that it saves, a ledger is rebuilt with the same records in the same order. Turning that list into JSON and back is only tested.
 
+**Refusals**
+- The `Problem` that a call fails with is true of that call, down to the name, the id or the number of missing seats. If several are true, it may be any of them.
+
 **Numbers**
 - A fraction's `add`, `mul`, `compare` and `sign` are exact, and `rounded` rounds as it's asked to.
 - No sum in this package overflows, and no index is out of range.
@@ -87,8 +90,8 @@ Only `erase`, `ids` and saving go through the whole history. Choosing and record
 The proofs cover calls that return, and take the claims of `big` and the standard library as given. Two things are checked on every call, and panic if they're false: that dividing by a greatest common divisor leaves no remainder, and that the denominator which you give `Fraction(…)` is positive.
 
 ## What's only tested
-- That a ledger's JSON reads back the same, with any role, capacity, name or amount, and that a file with an invalid record is refused.
+- That a ledger's JSON reads back the same, with any role, capacity, name or amount, and that a file with an invalid record or an unknown field is refused.
 - That a fraction is in lowest terms, which `==` on fractions relies on, and how it's written and read as text.
-- Which `Problem` is reported, and its sentence.
+- The sentence that a `Problem` prints.
 
 The tests also compare the package with a plain model of eight people (tests/model.tests), and try a crowd of sixty whose standings don't fit in an Int (tests/crowd.tests).

@@ -13,6 +13,16 @@ pub fn Ledger.choose(self, attendees: [Attendee]) -> Choice fails Problem {
       and attendees.size > 0
       and room(attendees.filter(is_able), attendees.size) >= attendees.size)
 
+  // The reason that's given for a refusal is true.
+  claim if fails problem {
+    match problem {
+      :nobody_able => attendees.all(attendee => attendee.role == :exempt)
+      :too_little_room(short_by) =>
+        0 < short_by == attendees.size - room(attendees.filter(is_able), attendees.size)
+      else => names_a_repeat(problem, attendees.map(attendee => attendee.name))
+    }
+  }
+
   // The first recommendation is furthest behind.
   claim if succeeds {
     result.recommended.size > 0 and every attendee in attendees {
@@ -134,6 +144,9 @@ fn just_enough(queue: [Attendee], group_size: Int) -> List<Text> fails Problem {
   require group_size > 0
 
   claim succeeds == (room(queue, group_size) >= group_size)
+  claim if fails problem {
+    problem is :too_little_room(short_by) and short_by == group_size - room(queue, group_size)
+  }
 
   claim if succeeds { is_shortest_front(result, queue, group_size) }
 

@@ -60,6 +60,7 @@ pub fn Occasion.names(self) -> List<Text> { @attendees.map(attendee => attendee.
 // served, whatever their role and capacity.
 pub fn Entry.check(self) fails Problem {
   claim succeeds == @is_valid()
+  claim if fails problem { @has_problem(problem) }
 
   match self {
     :occasion(occasion) => {
@@ -82,6 +83,7 @@ pub fn Entry.check(self) fails Problem {
 // Returns the names as a set, and fails if any is listed twice.
 pub fn distinct(names: [Text]) -> Set<Text> fails Problem {
   claim succeeds == has_no_repeats(names)
+  claim if fails problem { names_a_repeat(problem, names) }
   claim if succeeds {
     every name: Text { result.has(name) == names.has(name) }
   }
@@ -109,6 +111,30 @@ pub spec fn Entry.is_valid(self) -> Bool {
     }
     :payment(payment) => payment.payer != payment.payee and payment.amount.numerator.value() >= 0
   }
+}
+
+// Whether what the problem says is true of this entry.
+pub spec fn Entry.has_problem(self, problem: Problem) -> Bool {
+  match self {
+    :occasion(occasion) => {
+      present = occasion.attendees.map(attendee => attendee.name)
+      match problem {
+        :nobody_served => occasion.servers.size == 0
+        :absent_server(name) => occasion.servers.has(name) and not present.has(name)
+        :negative_burden => occasion.burden < 0
+        else => names_a_repeat(problem, present) or names_a_repeat(problem, occasion.servers)
+      }
+    }
+    :payment(payment) => match problem {
+      :negative_payment => payment.amount.numerator.value() < 0
+      else => names_a_repeat(problem, [payment.payer, payment.payee])
+    }
+  }
+}
+
+// Whether the problem says that someone is listed twice, and they are.
+pub spec fn names_a_repeat(problem: Problem, names: [Text]) -> Bool {
+  problem is :listed_twice(name) and names.count_of(name) >= 2
 }
 
 pub spec fn has_no_repeats(names: [Text]) -> Bool {

@@ -5,7 +5,7 @@ part choosing, saving, settling, proofs/choosing, proofs/settling
 import big { Integer }
 import json { Json }
 import ./balances { Balance, Balances }
-import ./entries { Attendee, Entry, Payment, Problem, distinct, has_no_repeats }
+import ./entries { Attendee, Entry, Payment, Problem, distinct, has_no_repeats, names_a_repeat }
 import ./fraction { Fraction, ratio }
 import ./posting { effect, effect_scales, fits, parts_needed, post }
 
@@ -28,6 +28,14 @@ pub fn Ledger.new() -> Ledger {
 // so a call that's repeated by mistake charges nobody again.
 pub fn Ledger.record(edit self, id: Str, take entry: Entry) fails Problem {
   claim succeeds == ((old self).get(id) is none and (old entry).is_valid())
+  claim if fails problem {
+    if (old self).get(id) is none {
+      (old entry).has_problem(problem)
+    } else {
+      problem == :id_in_use(id)
+    }
+  }
+
   claim if succeeds { @get(id) == old entry } else { identical(self, old self) }
   claim every other: Text { other == id or @get(other) == (old self).get(other) }
   claim if succeeds { @ids() == (old self).ids() + [id] }
@@ -51,6 +59,14 @@ pub fn Ledger.record(edit self, id: Str, take entry: Entry) fails Problem {
 // Replaces a record, however old. Later records stay as they are, since they say what happened.
 pub fn Ledger.correct(edit self, id: Str, take entry: Entry) fails Problem {
   claim succeeds == ((old self).get(id) is not none and (old entry).is_valid())
+  claim if fails problem {
+    if (old self).get(id) is none {
+      problem == :no_such_record(id)
+    } else {
+      (old entry).has_problem(problem)
+    }
+  }
+
   claim if succeeds { @get(id) == old entry } else { identical(self, old self) }
   claim every other: Text { other == id or @get(other) == (old self).get(other) }
   claim @ids() == (old self).ids()
@@ -67,6 +83,7 @@ pub fn Ledger.correct(edit self, id: Str, take entry: Entry) fails Problem {
 // of records, since it keeps their order.
 pub fn Ledger.erase(edit self, id: Str) fails Problem {
   claim succeeds == ((old self).get(id) is not none)
+  claim if fails problem { problem == :no_such_record(id) }
   claim if succeeds { @get(id) is none } else { identical(self, old self) }
   claim every other: Text { other == id or @get(other) == (old self).get(other) }
   claim if succeeds { @ids() == (old self).ids().filter(other => other != id) }
