@@ -10,6 +10,7 @@ expect Fraction.read("4/6") == Fraction(2, 3)
 expect Fraction.read(each("", "/", "1/", "/2", "1/0", "1/-2", "1/2/3", "0.5", " 1")) is none
 
 expect Fraction(5, 2).rounded().to_int() == 2
+expect Fraction(7, 2).rounded().to_int() == 4
 expect Fraction(-5, 3).rounded().to_int() == -2
 expect Fraction(1, 3).rounded(:up).to_int() == 1
 
