@@ -1,10 +1,10 @@
 # Notes
 
 ## Open questions about the spec
-- **Is an exempt person still charged?** Taken as yes. The spec charges "everyone present", so an exemption only excuses someone from serving. Leave a guest who shouldn't be charged off the list.
+- **Is an exempt person still charged?** Taken as yes. The spec charges "everyone present", so an exemption only excuses someone from serving. Leave a guest who shouldn't be charged off the list. Someone who's always exempt then falls ever further behind and the others get ahead, which falls on a newcomer: after 120 days of two drivers and one exempt rider, a new driver is picked 20 days running. The alternative is to share the burden among the able alone.
 - **Does a volunteer replace the recommendation?** Taken as no, since the first recommendation is "always" the able attendee who is furthest behind. A choice says both who is recommended and who serves once volunteers have stepped in.
-- **How do several servers share the credit?** Equally, whatever each can carry. The burden is that of the whole occasion, so a caller who counts two cars as two turns records a burden of 2.
-- **What is a settlement?** Taken as payments, in the burden's unit, that bring the leaver to zero. It's only a suggestion until the caller records them.
+- **How do several servers share the credit?** Equally, whatever each can carry. The burden is that of the whole occasion, so a caller who counts two cars as two turns records a burden of 2. Someone with a capacity of 1 is still picked when furthest behind, and gets half the credit beside a van that had room for them, though they never carry anyone. The alternatives are to share the credit by people carried, or to leave out a server who isn't needed.
+- **What is a settlement?** Taken as payments, in the burden's unit, that bring the leaver to zero. It's only a suggestion until the caller records them. They're exact, and rounding each one can lose a little: a leaver who is owed 2/3 of a 100-cent turn by two people gets 33 + 33 cents, and not 67. The alternative is a settlement in whole cents that shares out the remainder.
 
 ## Rules that must always hold
 1. The standings add up to exactly zero.
@@ -24,4 +24,4 @@
 - Ties in the standings and in a settlement go by name, in byte order.
 - A leaver who is behind pays those furthest ahead, and one who is ahead is paid by those furthest behind.
 - A correction leaves later records as they are, payments included. So it can leave someone who has settled with more to settle.
-- A saved ledger with an invalid record or a repeated id is refused whole.
+- A saved ledger with an invalid record or a repeated id is refused whole. So is one with an unknown field, if it's read as README.md says.

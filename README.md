@@ -52,10 +52,10 @@ demo/main.stet goes through a week in a carpool, with a volunteer, a day with tw
 - `capacity` is how many people someone can carry, counting themselves. Without one, they can carry any group. If the first choice can't carry everyone, the next furthest behind is added, and so on.
 - `burden` is a whole number for the whole occasion, and is 1 by default. Use any unit, such as turns, kilometers or cents, but keep to one in each ledger. Several servers share the credit equally. To credit them unequally, record an occasion for each.
 - A call that's refused fails with a `Problem`, which prints as a sentence, and changes nothing.
-- A `Fraction` prints as `-2/3`, and has `add`, `mul`, `compare`, `sign` and `rounded`. At 900 cents a turn, a payment is `payment.amount.mul(Fraction(900)).rounded()` cents.
+- A `Fraction` prints as `-2/3`, and has `add`, `mul`, `compare`, `sign` and `rounded`. At 900 cents a turn, a payment is `payment.amount.mul(Fraction(900)).rounded()` cents. A half goes to the even number, unless you pass another rounding. Record the exact payments, since rounded ones may not add up to what the leaver owes or is owed.
 - To save a ledger, use `json.encode(ledger)` and `json.decode_saved<Ledger>(text)`. Don't use plain `json.decode`, which skips a field that it doesn't know, and so reads a misspelled `burden` as 1. The package itself uses no files, clock or network.
 
-Only `erase`, `ids` and saving go through the whole history. Choosing and recording 100,000 occasions for a group of ten takes about 0.3 seconds.
+Only `erase`, `ids` and saving go through the whole history. Choosing and recording 100,000 occasions for a group of ten takes about 0.3 seconds. There's no limit on a fraction's digits, so limit the size of any amount that a stranger sends you. A very long denominator slows every later call, even after its record is corrected or erased, until the ledger is saved and loaded again.
 
 ## What's proved
 **Standings**
