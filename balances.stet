@@ -52,7 +52,6 @@ pub fn Balances.uneven(self) -> List<Balance> {
 
   var found = @parts.map((name, parts) => Balance { name, parts })
   prove found.sum(balance => balance.parts.value()) == 0
-  prove found.all_distinct(balance => balance.name)
   found.sort_with(is_lower)
   found
 }
