@@ -1,10 +1,7 @@
 # Notes
 
 ## Open questions about the spec
-- **Is an exempt person still charged?** Taken as yes. The spec charges "everyone present", so an exemption only excuses someone from serving. Leave a guest who shouldn't be charged off the list. Someone who's always exempt then falls ever further behind and the others get ahead, which falls on a newcomer: after 120 days of two drivers and one exempt rider, a new driver is picked 20 days running. The alternative is to share the burden among the able alone.
-- **Does a volunteer replace the recommendation?** Taken as no, since the first recommendation is "always" the able attendee who is furthest behind. A choice says both who is recommended and who serves once volunteers have stepped in.
-- **How do several servers share the credit?** Equally, whatever each can carry. The burden is that of the whole occasion, so a caller who counts two cars as two turns records a burden of 2. Someone with a capacity of 1 is still picked when furthest behind, and gets half the credit beside a van that had room for them, though they never carry anyone. The alternatives are to share the credit by people carried, or to leave out a server who isn't needed.
-- **What is a settlement?** Taken as payments, in the burden's unit, that bring the leaver to zero. It's only a suggestion until the caller records them. They're exact, and rounding each one can lose a little: a leaver who is owed 2/3 of a 100-cent turn by two people gets 33 + 33 cents, and not 67. The alternative is a settlement in whole cents that shares out the remainder.
+None.
 
 ## Rules that must always hold
 1. The standings add up to exactly zero.
@@ -14,14 +11,26 @@
 5. Correcting an old record gives the same standings as recording it correctly in the first place.
 6. A suggested settlement brings the leaver to exactly zero, and pushes nobody past zero.
 7. A call that's refused changes nothing, and no record is counted twice.
+8. In a plan, everyone present has exactly one seat, no car is over its capacity, and unless I volunteered, I never drive when the other cars have room for everyone.
+9. Recording a plan's cars with its attendees, under a new id and with a burden that isn't negative, always succeeds.
+10. On an occasion with cars, a driver gains exactly one share for each rider, and each rider loses exactly one. So driving only myself never changes my standing.
 
 ## Other rules that a user would notice
 - Names and ids are compared exactly, so "Ann" and "ann" are two people. There's no list of members: a person exists by being named.
-- A record says what happened. Any attendee may be recorded as serving, even one who was exempt or had too little room, but someone who was away may not.
+- The exempt are charged like everyone else present. Someone who's always exempt falls ever further behind and the others get ahead, so a newcomer may be picked many days running.
+- A volunteer doesn't replace the recommendation. A choice says both who is recommended and who serves.
+- With cars, each driver is credited with the shares of everyone in their car, their own included. Without cars, the servers share the credit equally.
+- A record says what happened. Any attendee may be recorded as serving or driving, even one who was exempt or had too little room, but someone who was away may not.
+- An occasion's cars must seat each attendee exactly once, and nobody else. So an empty list of cars is refused, and an occasion without cars leaves them out.
+- The drivers are an occasion's servers, and needn't be listed again. If any servers are listed, they must be just the drivers, in any order. A record is read back as it was written, so servers that were left out aren't filled in.
 - An occasion needs at least one server. A burden or a payment may be zero, but not negative, and nobody can pay themselves.
-- A recommendation is never dropped because a later one has room for everyone: a two-seater who is furthest behind still drives beside the van that's added.
+- A recommendation is never dropped because a later one has room for everyone: a two-seater who is furthest behind is still chosen beside the van that's added. Only a plan spares them.
+- A plan goes through the chosen servers from last to first, and spares each one if the others not yet spared have room for everyone. A volunteer is spared only if all of the servers are volunteers.
+- Wishes are granted in the order listed, while the driver has a free seat. Any other wish is ignored, and none changes who drives. Each remaining rider takes the car with the fewest people that has a free seat, and a tie goes to the earlier server.
 - If more people volunteer than it takes, those furthest behind serve.
 - Ties in the standings and in a settlement go by name, in byte order.
+- A settlement is exact, and only a suggestion until the caller records it.
 - A leaver who is behind pays those furthest ahead, and one who is ahead is paid by those furthest behind.
 - A correction leaves later records as they are, payments included. So it can leave someone who has settled with more to settle.
-- A saved ledger with an invalid record or a repeated id is refused whole. So is one with an unknown field, if it's read as README.md says.
+- An amount may have any number of digits, and a fraction's denominator must be positive.
+- JSON is the way to save. A saved ledger with an invalid record or a repeated id is refused whole. So is one with an unknown field, if it's read as README.md says.
