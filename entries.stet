@@ -1,5 +1,7 @@
 // What a caller records, and the reasons why a call may be refused.
 
+part cars
+
 import json { Json }
 import ./fraction { Fraction }
 
@@ -14,8 +16,15 @@ pub type Capacity = Int where it >= 1
 pub data Attendee { name: Text, role: Role = :able, capacity: Capacity? = none }
 
 // The burden is that of the whole occasion, in any unit: turns, kilometers or cents. The attendees
-// share its cost equally, and the servers share the credit equally.
-pub data Occasion { attendees: List<Attendee>, servers: List<Text>, burden: Int = 1 }
+// share its cost equally. Without cars, the servers share the credit equally. With cars, the
+// drivers are the servers, who needn't be listed, and each is credited with the shares of those in
+// their car.
+pub data Occasion {
+  attendees: List<Attendee>,
+  servers: List<Text> = [],
+  burden: Int = 1,
+  cars: List<Car>? = none,
+}
 
 // The payer has made up for some of the burden in another way, such as with money. That moves the
 // payer ahead by the amount, and the payee back.
@@ -35,6 +44,11 @@ pub type Problem =
   | no_such_record(Text)
   | nobody_able
   | too_little_room(short_by: Int)
+  | no_seat(Text)
+  | two_seats(Text)
+  | absent_in_car(Text)
+  | server_without_car(Text)
+  | unlisted_driver(Text)
 
 pub Problem is Shown {
   fn text(self) -> Text {
@@ -50,6 +64,11 @@ pub Problem is Shown {
       :too_little_room(short_by) => {
         "there's no room for {short_by.with_noun("person", "people")}, even if everyone able serves"
       }
+      :no_seat(name) => "{name} has no seat"
+      :two_seats(name) => "{name} has two seats"
+      :absent_in_car(name) => "{name} is in a car, but isn't among the attendees"
+      :server_without_car(name) => "{name} is listed as a server, but didn't drive"
+      :unlisted_driver(name) => "{name} drove, but isn't among the servers"
     }
   }
 }
@@ -64,11 +83,18 @@ pub fn Entry.check(self) fails Problem {
 
   match self {
     :occasion(occasion) => {
-      present = distinct(occasion.names())
+      names = occasion.names()
+      present = distinct(names)
       _ = distinct(occasion.servers)
-      if occasion.servers.is_empty() { fail :nobody_served }
-      for name in occasion.servers {
-        if not present.has(name) { fail :absent_server(name) }
+      if occasion.cars is some(cars) {
+        check_seats(cars, names)
+        if not occasion.servers.is_empty() { check_drivers(cars, occasion.servers) }
+        if cars.is_empty() { fail :nobody_served }
+      } else {
+        if occasion.servers.is_empty() { fail :nobody_served }
+        for name in occasion.servers {
+          if not present.has(name) { fail :absent_server(name) }
+        }
       }
 
       if occasion.burden < 0 { fail :negative_burden }
@@ -105,9 +131,14 @@ pub spec fn Entry.is_valid(self) -> Bool {
       present = occasion.attendees.map(attendee => attendee.name)
       has_no_repeats(present)
         and has_no_repeats(occasion.servers)
-        and occasion.servers.size > 0
-        and (every name in occasion.servers { present.has(name) })
         and occasion.burden >= 0
+        and if occasion.cars is some(cars) {
+          cars.size > 0
+            and seats_just(cars, present)
+            and (occasion.servers.size == 0 or are_driven_by(cars, occasion.servers))
+        } else {
+          occasion.servers.size > 0 and every name in occasion.servers { present.has(name) }
+        }
     }
     :payment(payment) => payment.payer != payment.payee and payment.amount.numerator.value() >= 0
   }
@@ -119,9 +150,14 @@ pub spec fn Entry.has_problem(self, problem: Problem) -> Bool {
     :occasion(occasion) => {
       present = occasion.attendees.map(attendee => attendee.name)
       match problem {
-        :nobody_served => occasion.servers.size == 0
+        :nobody_served => occasion.servers.size == 0 and (occasion.cars?.size else 0) == 0
         :absent_server(name) => occasion.servers.has(name) and not present.has(name)
         :negative_burden => occasion.burden < 0
+        :no_seat(_) | :two_seats(_) | :absent_in_car(_) =>
+          occasion.cars is some(cars) and is_seating_problem(problem, cars, present)
+        :server_without_car(_) | :unlisted_driver(_) => occasion.cars is some(cars)
+          and occasion.servers.size > 0
+          and is_driving_problem(problem, cars, occasion.servers)
         else => names_a_repeat(problem, present) or names_a_repeat(problem, occasion.servers)
       }
     }

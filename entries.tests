@@ -19,6 +19,11 @@ expect "{Problem.negative_payment}" == "the payment is negative"
 expect "{Problem.id_in_use("mon")}" == "there's already a record called mon"
 expect "{Problem.no_such_record("mon")}" == "there's no record called mon"
 expect "{Problem.nobody_able}" == "nobody present is able to serve"
+expect "{Problem.no_seat("Cy")}" == "Cy has no seat"
+expect "{Problem.two_seats("Cy")}" == "Cy has two seats"
+expect "{Problem.absent_in_car("Zed")}" == "Zed is in a car, but isn't among the attendees"
+expect "{Problem.server_without_car("Cy")}" == "Cy is listed as a server, but didn't drive"
+expect "{Problem.unlisted_driver("Cy")}" == "Cy drove, but isn't among the servers"
 
 expect "{Problem.too_little_room(1)}"
   == "there's no room for 1 person, even if everyone able serves"

@@ -2,7 +2,7 @@
 
 import big { Integer }
 import ./balances { Balances }
-import ./entries { Entry, Payment, has_no_repeats }
+import ./entries { Car, Entry, Payment, has_no_repeats, seats_taken }
 import ./fraction { divide_exactly }
 
 // The rule for charging and crediting: what this entry adds to a person's standing, where a turn is
@@ -11,8 +11,13 @@ pub spec fn effect(entry: Entry, name: Text, scale: Int) -> Int {
   match entry {
     :occasion(occasion) => {
       present = occasion.attendees.map(attendee => attendee.name)
-      share(occasion.servers, name, scale) * occasion.burden
-        - share(present, name, scale) * occasion.burden
+      credit = if occasion.cars is some(cars) {
+        carried(cars, name) * (scale / present.size)
+      } else {
+        share(occasion.servers, name, scale)
+      }
+
+      credit * occasion.burden - share(present, name, scale) * occasion.burden
     }
     :payment(payment) => {
       parts = payment.amount.in_parts(scale)
@@ -26,11 +31,16 @@ spec fn share(group: [Text], name: Text, scale: Int) -> Int {
   if group.has(name) { scale / group.size } else { 0 }
 }
 
+// How many people someone drove, counting themselves.
+pub spec fn carried(cars: [Car], name: Text) -> Int {
+  cars.sum(car => if car.driver == name { 1 + car.riders.size } else { 0 })
+}
+
 // Whether each share in the entry is a whole number of parts.
 pub spec fn fits(entry: Entry, scale: Int) -> Bool {
   match entry {
-    :occasion(occasion) =>
-      divides(occasion.attendees.size, scale) and divides(occasion.servers.size, scale)
+    :occasion(occasion) => divides(occasion.attendees.size, scale)
+      and (occasion.cars is not none or divides(occasion.servers.size, scale))
     :payment(payment) => divides(payment.amount.denominator.value(), scale)
   }
 }
@@ -45,9 +55,8 @@ pub fn parts_needed(entry: Entry) -> Integer {
 
   match entry {
     :occasion(occasion) => {
-      present = occasion.attendees.size
-      serving = occasion.servers.size
-      Integer.from_int(present).mul_int(serving)
+      present = Integer.from_int(occasion.attendees.size)
+      if occasion.cars is none { present.mul_int(occasion.servers.size) } else { present }
     }
     :payment(payment) => payment.amount.denominator
   }
@@ -67,7 +76,12 @@ pub fn post(edit balances: Balances, entry: Entry, times: Int) {
   match entry {
     :occasion(occasion) => {
       burden = Integer.from_int(occasion.burden).mul_int(times)
-      share_out(edit balances, burden, occasion.names(), occasion.servers)
+      if occasion.cars is some(cars) {
+        unit = divide_exactly(balances.scale, Integer.from_int(occasion.attendees.size))
+        pay_drivers(edit balances, cars, unit.mul(burden))
+      } else {
+        share_out(edit balances, burden, occasion.names(), occasion.servers)
+      }
     }
     :payment(Payment { payer, payee, amount }) => {
       unit = divide_exactly(balances.scale, amount.denominator)
@@ -75,6 +89,20 @@ pub fn post(edit balances: Balances, entry: Entry, times: Int) {
       parts = unit.mul(amount.numerator).mul_int(times)
       balances.transfer([payee], parts, [payer], parts)
     }
+  }
+}
+
+// Moves a fare from each rider to their driver. A driver's own charge and credit cancel out.
+fn pay_drivers(edit balances: Balances, cars: [Car], fare: Integer) {
+  claim balances.scale == old balances.scale
+
+  claim every name: Text {
+    balances.of(name)
+      == (old balances).of(name) + (carried(cars, name) - seats_taken(cars, name)) * fare.value()
+  }
+
+  for car in cars {
+    balances.transfer(car.riders, fare, [car.driver], fare.mul_int(car.riders.size))
   }
 }
 

@@ -15,6 +15,7 @@ pub type Choice = ledger.Choice
 
 pub type Entry = entries.Entry
 pub type Occasion = entries.Occasion
+pub type Car = entries.Car
 pub type Payment = entries.Payment
 pub type Attendee = entries.Attendee
 pub type Role = entries.Role

@@ -1,4 +1,4 @@
-import turns { Attendee, Entry, Fraction, Ledger, Occasion, Payment }
+import turns { Attendee, Car, Entry, Fraction, Ledger, Occasion, Payment }
 
 // These take names with spaces between them, as in "Ann Bob".
 
@@ -7,6 +7,19 @@ pub fn group(names: Str) -> List<Attendee> { names.words().map(name => Attendee 
 pub fn occasion(present: Str, served: Str, burden: Int = 1) -> Entry {
   servers = served.words().map(name => "{name}")
   :occasion(Occasion { attendees: group(present), servers, burden })
+}
+
+// Commas separate the cars, and each starts with its driver, as in "Ann Bob, Cy".
+pub fn cars_of(text: Str) -> List<Car> {
+  text.split(',').map(car => {
+    people = car.words().map(name => "{name}")
+    Car { driver: people[0], riders: people[1..] }
+  })
+}
+
+pub fn trip(present: Str, cars: Str, served: Str = "", burden: Int = 1) -> Entry {
+  servers = served.words().map(name => "{name}")
+  :occasion(Occasion { attendees: group(present), servers, burden, cars: cars_of(cars) })
 }
 
 pub fn payment(payer: Str, payee: Str, amount: Fraction) -> Entry {

@@ -2,7 +2,7 @@
 // whole history for each answer.
 
 import json
-import turns { Attendee, Capacity, Entry, Fraction, Ledger, Occasion, Payment, Problem, Role }
+import turns { Attendee, Capacity, Car, Entry, Fraction, Ledger, Occasion, Payment, Problem, Role }
 
 // The model counts in these parts of a turn, which any group of up to eight can share.
 const whole = 840
@@ -28,7 +28,12 @@ type Presence = away | rides | serves
 // A capacity of zero stands for no limit. People are listed by their places, and so in any order.
 type Offer { role: Role, capacity: Small, place: Small }
 
-type Event = trip([Presence; 8], [Offer; 8], burden: Small) | paid(Person, Person, parts: u16)
+// Each rider has a number that picks one of the drivers.
+type Seating { picks: [u8; 8], lists_servers: Bool }
+
+type Event =
+  | trip([Presence; 8], [Offer; 8], Seating?, burden: Small)
+  | paid(Person, Person, parts: u16)
 
 type Step = record(Day, Event) | correct(Day, Event) | erase(Day)
 
@@ -36,14 +41,38 @@ fn Offer.attendee(self, person: Person) -> Attendee {
   Attendee { name: person.title, role: @role, capacity: Capacity.of(@capacity) }
 }
 
+// Returns whose car a person is in.
+fn Seating.driver_of(self, person: Person, presences: [Presence; 8]) -> Person? {
+  drivers = Person.all.filter(other => presences[Int(other)] == :serves)
+  match presences[Int(person)] {
+    :away => none
+    :serves => person
+    :rides => drivers[Int(@picks[Int(person)]) % drivers.size]
+  }
+}
+
 fn Event.entry(self) -> Entry {
   match self {
-    :trip(presences, offers, burden) => {
+    :trip(presences, offers, seating, burden) => {
       listed = Person.all.sorted_by(person => offers[Int(person)].place)
       present = listed.filter(person => presences[Int(person)] != :away)
       serving = listed.filter(person => presences[Int(person)] == :serves)
       attendees = present.map(person => offers[Int(person)].attendee(person))
-      :occasion(Occasion { attendees, servers: serving.map(person => "{person.title}"), burden })
+      servers = serving.map(person => "{person.title}")
+      seats = seating else return :occasion(Occasion { attendees, servers, burden })
+      cars = serving.map(driver => {
+        riders = present.filter(
+          person => person != driver and seats.driver_of(person, presences) == driver
+        )
+        Car { driver: driver.title, riders: riders.map(person => "{person.title}") }
+      })
+
+      :occasion(Occasion {
+        attendees,
+        servers: if seats.lists_servers { servers } else { [] },
+        burden,
+        cars,
+      })
     }
     :paid(payer, payee, parts) => {
       :payment(Payment { payer: payer.title, payee: payee.title, amount: Fraction(parts, whole) })
@@ -53,7 +82,7 @@ fn Event.entry(self) -> Entry {
 
 fn Event.makes_sense(self) -> Bool {
   match self {
-    :trip(presences, _, _) => presences.has(:serves)
+    :trip(presences, _, _, _) => presences.has(:serves)
     :paid(payer, payee, _) => payer != payee
   }
 }
@@ -62,10 +91,15 @@ fn model_standing(history: Map<Day, Event>, person: Person) -> Int {
   var parts = 0
   for _, event in history {
     match event {
-      :trip(presences, _, burden) => {
+      :trip(presences, _, seating, burden) => {
         own = presences[Int(person)]
-        if own != :away { parts -= burden * whole / presences.count(p => p != :away) }
-        if own == :serves { parts += burden * whole / presences.count(p => p == :serves) }
+        share = burden * whole / presences.count(p => p != :away)
+        if own != :away { parts -= share }
+        if seating is some(seats) {
+          parts += share * Person.all.count(other => seats.driver_of(other, presences) == person)
+        } else if own == :serves {
+          parts += burden * whole / presences.count(p => p == :serves)
+        }
       }
       :paid(payer, payee, amount) => {
         if person == payer { parts += amount }

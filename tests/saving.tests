@@ -1,6 +1,6 @@
 import json
 import turns { Attendee, Capacity, Entry, Fraction, Ledger, Occasion, Role }
-import ./helpers { occasion, payment, table_of }
+import ./helpers { occasion, payment, table_of, trip }
 
 const monday = `{"id":"mon","entry":{"type":"occasion","attendees":[{"name":"Ann","role":"volunteer","capacity":4},{"name":"Bob","role":"exempt"}],"servers":["Ann"],"burden":3}}`
 const cash = `{"id":"cash","entry":{"type":"payment","payer":"Bob","payee":"Ann","amount":"1/3"}}`
@@ -76,3 +76,28 @@ expect refusal("[{cash.replace("1/3", "1/0")}]")
 
 expect refusal("[{monday.replace(":4", ":0")}]")
   == `"[0].entry.attendees[0].capacity": must be at least 1`
+
+fn saved_with_cars(cars: Str) -> Text {
+  `{"id":"tue","entry":{"type":"occasion","attendees":[{"name":"Ann","role":"able"},{"name":"Bob","role":"able"},{"name":"Cy","role":"able"}],"servers":[],"burden":1,"cars":[CARS]}}`.replace(
+    "CARS",
+    cars,
+  )
+}
+
+test "cars are saved with their record" {
+  var ledger = Ledger.new()
+  ledger.record("tue", trip("Ann Bob Cy", "Bob, Ann Cy"))
+  tuesday = saved_with_cars(`{"driver":"Bob","riders":[]},{"driver":"Ann","riders":["Cy"]}`)
+  expect json.encode(ledger) == "[{tuesday}]"
+  expect json.decode_saved<Ledger>("[{tuesday}]").get("tue") == ledger.get("tue")
+}
+
+test "a saved ledger is refused whole if someone has no seat, has two or wasn't present" {
+  cars = each(
+    `{"driver":"Ann","riders":["Bob"]}`,
+    `{"driver":"Ann","riders":["Cy"]},{"driver":"Bob","riders":["Cy"]}`,
+    `{"driver":"Ann","riders":["Bob","Cy","Zed"]}`,
+  )
+  expect refusal("[{monday},{saved_with_cars(cars)}]")
+    == `"[1]": must be an entry that could be recorded`
+}
