@@ -12,6 +12,7 @@ import ./ledger
 pub type Ledger = ledger.Ledger
 pub type Standing = ledger.Standing
 pub type Choice = ledger.Choice
+pub type Plan = ledger.Plan
 
 pub type Entry = entries.Entry
 pub type Occasion = entries.Occasion

@@ -2,7 +2,10 @@
 // whole history for each answer.
 
 import json
-import turns { Attendee, Capacity, Car, Entry, Fraction, Ledger, Occasion, Payment, Problem, Role }
+import random
+import turns {
+  Attendee, Capacity, Car, Entry, Fraction, Ledger, Occasion, Payment, Plan, Problem, Role,
+}
 
 // The model counts in these parts of a turn, which any group of up to eight can share.
 const whole = 840
@@ -168,6 +171,13 @@ fn as_listed(offers: [Offer?; 8]) -> List<Person> {
   present.sorted_by(person => offers[Int(person)]?.place else 0)
 }
 
+fn attendees_of(offers: [Offer?; 8]) -> List<Attendee> {
+  as_listed(offers).filter_map(person => {
+    offer = try offers[Int(person)]
+    offer.attendee(person)
+  })
+}
+
 // Picks one person at a time, until everyone has a seat. Returns none if they never do. Of several
 // who are equally far behind, `min_by` gives the first.
 fn model_pick(parts: [Int], offers: [Offer?; 8], volunteers_first: Bool) -> List<Text>? {
@@ -192,11 +202,7 @@ fn model_pick(parts: [Int], offers: [Offer?; 8], volunteers_first: Bool) -> List
 
 test "the choice agrees with the model" (steps: List<Step>, offers: [Offer?; 8]) {
   (ledger, parts) = play(steps)
-  attendees = as_listed(offers).filter_map(person => {
-    offer = try offers[Int(person)]
-    offer.attendee(person)
-  })
-
+  attendees = attendees_of(offers)
   recommended = model_pick(parts, offers, false) else {
     able = attendees.filter(attendee => attendee.role != :exempt)
     short_by = attendees.size - able.sum(attendee => attendee.capacity else attendees.size)
@@ -210,6 +216,71 @@ test "the choice agrees with the model" (steps: List<Step>, offers: [Offer?; 8])
   expect choice.servers == model_pick(parts, offers, true)
   var next = copy ledger
   next.record("next", :occasion(Occasion { attendees, servers: choice.servers }))
+}
+
+// Follows the rules for a plan word for word, and counts again for each decision.
+fn model_plan(attendees: [Attendee], servers: [Text]) -> Plan {
+  people = Map.of(attendees, attendee => (attendee.name, attendee))
+  room = Map.of(attendees, attendee => (attendee.name, attendee.capacity else 100))
+
+  var drivers = copy servers
+  for server in reverse servers {
+    others = drivers.filter(name => name != server)
+    may_be_spared =
+      people[server].role != :volunteer or servers.all(name => people[name].role == :volunteer)
+    if may_be_spared and others.sum(name => Int(room[name])) >= attendees.size { drivers = others }
+  }
+
+  riders = people.keys().filter(name => not drivers.has(name))
+  var car_of = Map.of(drivers, name => (name, name))
+  for rider in riders {
+    free = drivers.filter(driver => car_of.count((_, car) => car == driver) < room[driver])
+    car_of[rider] = free.min_by(driver => car_of.count((_, car) => car == driver))
+      else panic("there's a free seat")
+  }
+
+  Plan {
+    cars: drivers.map(driver => Car {
+      driver,
+      riders: riders.filter(name => car_of[name] == driver),
+    }),
+    spared: servers.filter(name => not drivers.has(name)),
+  }
+}
+
+fn expect_model_plan(edit ledger: Ledger, id: Str, attendees: [Attendee]) {
+  choice = ledger.choose(attendees) catch problem {
+    expect ledger.plan(attendees) fails same and same == problem
+    return
+  }
+
+  plan = ledger.plan(attendees)
+  expect plan == model_plan(attendees, choice.servers)
+  ledger.record(id, :occasion(Occasion { attendees, cars: plan.cars }))
+}
+
+test "the plan agrees with the model, and can be recorded" (
+  steps: List<Step>,
+  offers: [Offer?; 8],
+) {
+  var ledger = play(steps).0
+  expect_model_plan(edit ledger, "next", attendees_of(offers))
+}
+
+// Eight people seldom need more than two or three cars.
+test "the plans for groups of up to forty agree with the model" {
+  var ledger = Ledger.new(), rng = random.new(each(0..10))
+  for size in 0..=40 {
+    largest = 1 + rng.below(12)
+    var attendees = List.filled_by(size, n => Attendee {
+      name: "p{n}",
+      role: if rng.below(2) == 0 { :able } else { Role.all[rng.below(3)] },
+      capacity: 1 + rng.below(largest),
+    })
+
+    rng.shuffle(edit attendees)
+    expect_model_plan(edit ledger, "{size}", attendees)
+  }
 }
 
 test "a recorded settlement evens the leaver, and moves others only toward zero" (

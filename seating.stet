@@ -1,0 +1,43 @@
+// Which car each rider takes.
+
+import ./entries { Attendee, Car }
+
+// Seats the riders in the drivers' cars, which must have room for them all. Both keep their order.
+pub fn fill_cars(drivers: [Attendee], riders: [Attendee]) -> List<Car> {
+  capacities: List<Int> = drivers.map(driver => driver.capacity else (drivers.size + riders.size))
+  var fleet = Fleet.new(capacities, List.filled(drivers.size, 1))
+  var cars = drivers.map(driver => Car { driver: driver.name })
+  for rider in riders { cars[fleet.take_seat()].riders.push(rider.name) }
+
+  cars
+}
+
+// How full each car is, by its position. Those with a free seat are also in a heap, so that seating
+// a rider doesn't go through every car.
+type Fleet { capacities: List<Int>, people: List<Int>, open: Heap<Opening> }
+
+data Opening { car: Int, people: Int }
+
+fn fills_first(a: Opening, b: Opening) -> Bool {
+  a.people < b.people or (a.people == b.people and a.car < b.car)
+}
+
+fn Fleet.new(take capacities: List<Int>, take people: List<Int>) -> Fleet {
+  var open = Heap<Opening>()
+  for car, capacity in capacities {
+    if people[car] < capacity { open.push(Opening { car, people: people[car] }, fills_first) }
+  }
+
+  Fleet { capacities, people, open }
+}
+
+// Adds a person to the emptiest car that has a free seat, or the first of several, and returns it.
+fn Fleet.take_seat(edit self) -> Int {
+  Opening { car, .. } = @open.pop(fills_first) else panic("the cars have room for everyone")
+  @people[car] += 1
+  if @people[car] < @capacities[car] {
+    @open.push(Opening { car, people: @people[car] }, fills_first)
+  }
+
+  car
+}
