@@ -12,8 +12,9 @@ pub type Role = able | volunteer | exempt
 // How many people someone can carry, counting themselves.
 pub type Capacity = Int where it >= 1
 
-// Someone with no capacity given can carry a group of any size.
-pub data Attendee { name: Text, role: Role = :able, capacity: Capacity? = none }
+// Someone with no capacity given can carry a group of any size. A wish names the one person whom
+// they'd like to ride with.
+pub data Attendee { name: Text, role: Role = :able, capacity: Capacity? = none, wish: Text? = none }
 
 // The burden is that of the whole occasion, in any unit: turns, kilometers or cents. The attendees
 // share its cost equally. Without cars, the servers share the credit equally. With cars, the

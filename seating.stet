@@ -5,11 +5,38 @@ import ./entries { Attendee, Car }
 // Seats the riders in the drivers' cars, which must have room for them all. Both keep their order.
 pub fn fill_cars(drivers: [Attendee], riders: [Attendee]) -> List<Car> {
   capacities: List<Int> = drivers.map(driver => driver.capacity else (drivers.size + riders.size))
-  var fleet = Fleet.new(capacities, List.filled(drivers.size, 1))
+  (granted, people) = grant_wishes(wished_cars(drivers, riders), capacities)
+  var fleet = Fleet.new(capacities, people)
   var cars = drivers.map(driver => Car { driver: driver.name })
-  for rider in riders { cars[fleet.take_seat()].riders.push(rider.name) }
+  for at, rider in riders {
+    car = granted[at] else fleet.take_seat()
+    cars[car].riders.push(rider.name)
+  }
 
   cars
+}
+
+// Returns the position of the car that each rider wishes for, if their wish names a driver.
+fn wished_cars(drivers: [Attendee], riders: [Attendee]) -> List<Int?> {
+  var car_of = Map<Text, Int>()
+  for car, driver in drivers { car_of[driver.name] = car }
+  riders.map(rider => car_of.get(try rider.wish))
+}
+
+// Grants each wish in turn if its car has a free seat. Returns the car that each rider was granted,
+// and how many people each car then has.
+fn grant_wishes(wishes: [Int?], capacities: [Int]) -> (List<Int?>, List<Int>) {
+  var granted = List<Int?>(), people = List.filled(capacities.size, 1)
+  for wish in wishes {
+    if wish is some(car) and people[car] < capacities[car] {
+      people[car] += 1
+      granted.push(car)
+    } else {
+      granted.push(none)
+    }
+  }
+
+  (granted, people)
 }
 
 // How full each car is, by its position. Those with a free seat are also in a heap, so that seating

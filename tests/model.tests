@@ -29,7 +29,7 @@ type Small = Int where 0 <= it <= 5
 type Presence = away | rides | serves
 
 // A capacity of zero stands for no limit. People are listed by their places, and so in any order.
-type Offer { role: Role, capacity: Small, place: Small }
+type Offer { role: Role, capacity: Small, place: Small, wish: Person? }
 
 // Each rider has a number that picks one of the drivers.
 type Seating { picks: [u8; 8], lists_servers: Bool }
@@ -41,7 +41,12 @@ type Event =
 type Step = record(Day, Event) | correct(Day, Event) | erase(Day)
 
 fn Offer.attendee(self, person: Person) -> Attendee {
-  Attendee { name: person.title, role: @role, capacity: Capacity.of(@capacity) }
+  Attendee {
+    name: person.title,
+    role: @role,
+    capacity: Capacity.of(@capacity),
+    wish: @wish.map(other => "{other.title}"),
+  }
 }
 
 // Returns whose car a person is in.
@@ -234,6 +239,13 @@ fn model_plan(attendees: [Attendee], servers: [Text]) -> Plan {
   riders = people.keys().filter(name => not drivers.has(name))
   var car_of = Map.of(drivers, name => (name, name))
   for rider in riders {
+    wish = people[rider].wish else continue
+    if drivers.has(wish) and car_of.count((_, car) => car == wish) < room[wish] {
+      car_of[rider] = wish
+    }
+  }
+
+  for rider in riders.filter(name => not car_of.has(name)) {
     free = drivers.filter(driver => car_of.count((_, car) => car == driver) < room[driver])
     car_of[rider] = free.min_by(driver => car_of.count((_, car) => car == driver))
       else panic("there's a free seat")
@@ -256,6 +268,8 @@ fn expect_model_plan(edit ledger: Ledger, id: Str, attendees: [Attendee]) {
 
   plan = ledger.plan(attendees)
   expect plan == model_plan(attendees, choice.servers)
+  unwished = ledger.plan(attendees.map(attendee => Attendee { ..attendee, wish: none }))
+  expect unwished.cars.map(car => car.driver) == plan.cars.map(car => car.driver)
   ledger.record(id, :occasion(Occasion { attendees, cars: plan.cars }))
 }
 
@@ -276,6 +290,7 @@ test "the plans for groups of up to forty agree with the model" {
       name: "p{n}",
       role: if rng.below(2) == 0 { :able } else { Role.all[rng.below(3)] },
       capacity: 1 + rng.below(largest),
+      wish: if rng.below(3) == 0 { none } else { "p{rng.below(size + 1)}" },
     })
 
     rng.shuffle(edit attendees)

@@ -9,6 +9,10 @@ fn exempt(names: Str) -> List<Attendee> {
   group(names).map(attendee => Attendee { ..attendee, role: :exempt })
 }
 
+fn wishing(names: Str, wish: Str) -> List<Attendee> {
+  exempt(names).map(attendee => Attendee { ..attendee, wish })
+}
+
 // Plans a day, and records its cars.
 fn drive(edit ledger: Ledger, attendees: [Attendee], burden: Int = 1) -> Plan {
   plan = ledger.plan(attendees)
@@ -73,4 +77,30 @@ test "a plan is refused when choosing is" {
   expect Ledger.new().plan(crowded) fails :too_little_room(1)
   expect Ledger.new().plan(exempt(each("", "Ann"))) fails :nobody_able
   expect Ledger.new().plan(group("Ann Bob Ann")) fails :listed_twice("Ann")
+}
+
+test "wishes are granted in the order listed, while the driver has a free seat" {
+  attendees = [Attendee { name: "Ann", capacity: 3, wish: "Bob" }, owner("Bob", 4)]
+    + wishing("Cy", "Zed")
+    + wishing("Di Ed Flo", "Ann")
+  expect Ledger.new().plan(attendees) == Plan { cars: cars_of("Ann Di Ed, Bob Cy Flo"), spared: [] }
+}
+
+test "a wish that doesn't name a driver is ignored" {
+  attendees =
+    [owner("Ann", 3), owner("Bob", 3)] + exempt("Cy") + wishing("Di", each("Cy", "Di", "ann", ""))
+  var ledger = Ledger.new()
+  expect drive(edit ledger, attendees).cars == cars_of("Ann Cy, Bob Di")
+}
+
+test "a wish doesn't keep a server from being spared, and the spared have their wishes too" {
+  ann = Attendee { name: "Ann", capacity: 1, wish: "Cy" }
+  attendees = [ann, owner("Bob", 3), owner("Cy", 3)] + wishing("Di Ed", "Ann")
+  expect Ledger.new().plan(attendees)
+    == Plan { cars: cars_of("Bob Di Ed, Cy Ann"), spared: ["Ann"] }
+}
+
+test "a rider whose wish is granted keeps their place in the attendees' order" {
+  attendees = [owner("Ann", 3), owner("Bob", 3)] + exempt("Cy Di") + wishing("Ed", "Ann")
+  expect Ledger.new().plan(attendees).cars == cars_of("Ann Di Ed, Bob Cy")
 }

@@ -101,3 +101,11 @@ test "a saved ledger is refused whole if someone has no seat, has two or wasn't 
   expect refusal("[{monday},{saved_with_cars(cars)}]")
     == `"[1]": must be an entry that could be recorded`
 }
+
+test "a wish is saved with its record, whoever it names" {
+  wish = each("Ann", "Zed", "")
+  saved = "[{monday.replace(`"exempt"`, "\"exempt\",\"wish\":\"{wish}\"")}]"
+  ledger = json.decode_saved<Ledger>(saved)
+  expect ledger.get("mon") is some(:occasion(loaded)) and loaded.attendees[1].wish == wish
+  expect json.encode(ledger) == saved
+}
