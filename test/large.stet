@@ -1,8 +1,8 @@
-// Runs far more than any real group would: a long history, a very large group, and many guests.
+// Runs far more than any real group would: a long history, a large group, many guests and cars.
 
 import json
 import random
-import turns { Attendee, Fraction, Ledger, Occasion }
+import turns { Attendee, Car, Fraction, Ledger, Occasion }
 
 data Wrong { what: Text }
 
@@ -58,8 +58,50 @@ fn run_guests(guests: Size) {
   Console.print("{guests} guests: {Clock.monotonic() - start}")
 }
 
+// Plans a day and records it, with a share of 1 each. That takes well under a second, and would
+// take billions of steps if each rider or server went through all of the cars.
+fn plan_day(title: Str, attendees: [Attendee]) -> List<Car> {
+  start = Clock.monotonic()
+  var ledger = Ledger.new()
+  cars = ledger.plan(attendees).cars
+  ledger.record(title, :occasion(Occasion { attendees, cars, burden: attendees.size }))
+  elapsed = Clock.monotonic() - start
+  Console.print("{attendees.size} people, {title}: {elapsed} to plan and record")
+  confirm(elapsed < 5s, "planning and recording take a few seconds at most")
+
+  for car in cars {
+    confirm(
+      ledger.standing(car.driver) == Fraction(car.riders.size),
+      "a driver gains a share for each rider",
+    )
+    confirm(car.riders.all(name => ledger.standing(name) == Fraction(-1)), "a rider loses a share")
+  }
+
+  loaded = json.decode_saved<Ledger>(json.encode(ledger))
+  confirm(loaded.get(title) == ledger.get(title), "the cars read back")
+  cars
+}
+
+fn run_plans() {
+  everyone = List.filled_by(100_000, n => Attendee { name: "p{n}", capacity: 4 })
+  cars = plan_day("four to a car", everyone)
+  confirm(cars.size == 25_000 and cars.all(car => car.riders.size == 3), "each car is full")
+  confirm(
+    cars[0] == Car { driver: "p0", riders: ["p25000", "p50000", "p75000"] },
+    "the cars fill evenly",
+  )
+
+  wished =
+    plan_day("all with one wish", everyone.map(person => Attendee { ..person, wish: "p24999" }))
+  confirm(wished[24_999].riders == ["p25000", "p25001", "p25002"], "the first wishes are granted")
+
+  bikes = everyone[1..].map(person => Attendee { ..person, capacity: 1 })
+  confirm(plan_day("one bus", bikes + [Attendee { name: "bus" }]).size == 1, "the rest are spared")
+}
+
 fn main() {
   run(people: 10, days: 100_000)
   run(people: 1_000, days: 1_000)
   run_guests(100_000)
+  run_plans()
 }
