@@ -12,8 +12,16 @@ fn check_seats(cars: [Car], present: [Text]) fails Problem {
 
   attending = Set.of(present)
   people = cars.flat_map(car => [car.driver] + car.riders)
+  prove every name: Text { people.count_of(name) == seats_taken(cars, name) } by {
+    seats_add_up(cars, name)
+  }
+
   var seated = Set<Text>()
-  for name in people {
+  for at, name in people {
+    invariant every other: Text { people[..at].count_of(other) == Int(seated.has(other)) }
+    invariant every other in seated { present.has(other) }
+
+    prove seats_taken(cars, name) > people[..at].count_of(name)
     if not attending.has(name) { fail :absent_in_car(name) }
     if seated.has(name) { fail :two_seats(name) }
     seated.add(name)
@@ -73,4 +81,10 @@ spec fn is_driving_problem(problem: Problem, cars: [Car], servers: [Text]) -> Bo
     :unlisted_driver(name) => drives(cars, name) and not servers.has(name)
     else => false
   }
+}
+
+proof fn seats_add_up(cars: [Car], name: Text) {
+  claim cars.flat_map(car => [car.driver] + car.riders).count_of(name) == seats_taken(cars, name)
+
+  if cars.size > 0 { seats_add_up(cars[..cars.size - 1], name) }
 }

@@ -1,16 +1,17 @@
 // A group's records, and the standings that follow from them.
 
-part choosing, planning, saving, settling, proofs/choosing, proofs/settling
+part choosing, planning, saving, settling, proofs/choosing, proofs/planning, proofs/settling
 
 import big { Integer }
 import json { Json }
 import ./balances { Balance, Balances }
 import ./entries {
-  Attendee, Car, Entry, Payment, Problem, distinct, has_no_repeats, names_a_repeat,
+  Attendee, Car, Entry, Payment, Problem, distinct, has_no_repeats, names_a_repeat, drives,
+  seats_just, seats_taken,
 }
 import ./fraction { Fraction, ratio }
 import ./posting { effect, effect_scales, fits, parts_needed, post }
-import ./seating { fill_cars }
+import ./seating { fill_cars, times_listed }
 
 // The balances are a running total, so that no call has to go through the whole history.
 pub type Ledger { records: Map<Text, Entry>, balances: Balances }

@@ -12,7 +12,7 @@ pub spec fn effect(entry: Entry, name: Text, scale: Int) -> Int {
     :occasion(occasion) => {
       present = occasion.attendees.map(attendee => attendee.name)
       credit = if occasion.cars is some(cars) {
-        carried(cars, name) * (scale / present.size)
+        carried(cars, name) * share(present, name, scale)
       } else {
         share(occasion.servers, name, scale)
       }
@@ -33,6 +33,8 @@ spec fn share(group: [Text], name: Text, scale: Int) -> Int {
 
 // How many people someone drove, counting themselves.
 pub spec fn carried(cars: [Car], name: Text) -> Int {
+  claim result == 0 or seats_taken(cars, name) > 0
+
   cars.sum(car => if car.driver == name { 1 + car.riders.size } else { 0 })
 }
 
@@ -56,6 +58,7 @@ pub fn parts_needed(entry: Entry) -> Integer {
   match entry {
     :occasion(occasion) => {
       present = Integer.from_int(occasion.attendees.size)
+      prove if occasion.cars is some(cars) { seats_taken(cars, cars[0].driver) > 0 }
       if occasion.cars is none { present.mul_int(occasion.servers.size) } else { present }
     }
     :payment(payment) => payment.amount.denominator
@@ -78,6 +81,7 @@ pub fn post(edit balances: Balances, entry: Entry, times: Int) {
       burden = Integer.from_int(occasion.burden).mul_int(times)
       if occasion.cars is some(cars) {
         unit = divide_exactly(balances.scale, Integer.from_int(occasion.attendees.size))
+        proof division_is_unique(balances.scale.value(), occasion.attendees.size, unit.value(), 0)
         pay_drivers(edit balances, cars, unit.mul(burden))
       } else {
         share_out(edit balances, burden, occasion.names(), occasion.servers)
@@ -149,7 +153,7 @@ pub proof fn effect_scales(entry: Entry, scale: Int, factor: Int) {
   match entry {
     :occasion(occasion) => {
       quotient_scales(scale, occasion.attendees.size, factor)
-      quotient_scales(scale, occasion.servers.size, factor)
+      if occasion.cars is none { quotient_scales(scale, occasion.servers.size, factor) }
     }
     :payment(payment) => quotient_scales(scale, payment.amount.denominator.value(), factor)
   }
