@@ -1,10 +1,10 @@
 // Rules about several calls, each stated on a function that makes them. This file is only here for
 // its proofs, and the package's users can't import it.
 
-import ./entries { Entry, has_no_repeats }
+import ./entries { Attendee, Car, Entry, Occasion, has_no_repeats, seats_taken }
 import ./fraction { Fraction, equal_ratios }
 import ./ledger { Ledger, moved_by, standings_follow_from_records }
-import ./posting { effect, effect_scales, fits }
+import ./posting { carried, effect, effect_scales, fits }
 
 // Records an entry, and returns how a person's standing compares with what it was. Missing an
 // occasion never changes it.
@@ -33,6 +33,52 @@ pub fn record_occasion(take ledger: Ledger, id: Text, entry: Entry, name: Text) 
   }
 
   after.compare(before)
+}
+
+// Plans a day, and returns whether there was a plan. If so, recording its cars always succeeds.
+pub fn record_plan(edit ledger: Ledger, id: Text, attendees: [Attendee], burden: Int) -> Bool {
+  proved require ledger.get(id) is none, burden >= 0
+
+  claim succeeds
+
+  plan = ledger.plan(attendees) catch _ { return false }
+  prove seats_taken(plan.cars, attendees[0].name) == 1
+  ledger.record(id, :occasion(Occasion { attendees, cars: plan.cars, burden }))
+  true
+}
+
+// On an occasion with cars, a driver gains exactly one share for each rider, and each rider loses
+// exactly one. So driving only myself never changes my standing.
+pub fn record_cars(edit ledger: Ledger, id: Text, occasion: Occasion) {
+  claim if succeeds and occasion.cars is some(cars) {
+    every car in cars {
+      gains(car.driver, car.riders.size, occasion, old ledger, ledger)
+        and every rider in car.riders { gains(rider, -1, occasion, old ledger, ledger) }
+    }
+  }
+
+  spec before = ledger
+  ledger.record(id, :occasion(occasion))
+  spec given = occasion.cars else []
+  prove every at, car in given { gains(car.driver, car.riders.size, occasion, before, ledger) } by {
+    one_seat(given, at, car.driver)
+    gains_for_others(car.driver, given, occasion, before, ledger)
+  }
+
+  prove every at, car in given {
+    every rider in car.riders { gains(rider, -1, occasion, before, ledger) }
+  } by {
+    one_seat(given, at, rider)
+    gains_for_others(rider, given, occasion, before, ledger)
+  }
+}
+
+// Whether a person's standing rises by this many shares, each of which is the burden divided by
+// the number present. The products put it all over one denominator.
+spec fn gains(name: Text, shares: Int, occasion: Occasion, before: Ledger, after: Ledger) -> Bool {
+  (after.earned(name) * before.scale() - before.earned(name) * after.scale())
+      * occasion.attendees.size
+    == shares * occasion.burden * before.scale() * after.scale()
 }
 
 // Starting from any ledger, one copy records a mistake and corrects it after any number of later
@@ -143,4 +189,40 @@ proof fn effect_adds(
 
   effect_scales(entry, scale, after.scale())
   effect_scales(entry, after.scale(), scale)
+}
+
+// Someone whose only seat is in this car carries everyone in it if they drive, and otherwise
+// nobody.
+proof fn one_seat(cars: [Car], at: Int, name: Text) {
+  require 0 <= at < cars.size, seats_taken(cars, name) <= 1
+  require cars[at].driver == name or cars[at].riders.has(name)
+
+  claim seats_taken(cars, name) == 1
+  claim carried(cars, name) == if cars[at].riders.has(name) { 0 } else { 1 + cars[at].riders.size }
+
+  prove seats_taken(cars.without(at), name) == 0
+  prove carried(cars.without(at), name) == 0
+}
+
+proof fn gains_for_others(
+  name: Text,
+  cars: [Car],
+  occasion: Occasion,
+  before: Ledger,
+  after: Ledger,
+) {
+  spec entry = Entry.occasion(occasion)
+
+  require occasion.cars is some(given) and given == cars,
+    entry.is_valid(),
+    fits(entry, after.scale())
+  require seats_taken(cars, name) == 1
+  require (after.earned(name) - effect(entry, name, after.scale())) * before.scale()
+    == before.earned(name) * after.scale()
+
+  claim gains(name, carried(cars, name) - 1, occasion, before, after)
+
+  spec share = after.scale() / occasion.attendees.size
+  prove share * occasion.attendees.size == after.scale()
+  prove effect(entry, name, after.scale()) == (carried(cars, name) - 1) * share * occasion.burden
 }

@@ -1,7 +1,5 @@
 // A claim says nothing about a call that panics, so these show that each function gets to its end.
 
-import ./entries { Attendee, Occasion }
-
 fn trip(present: Str, driver: Str) -> Entry {
   attendees = present.words().map(name => Attendee { name })
   :occasion(Occasion { attendees, servers: ["{driver}"] })
@@ -20,6 +18,19 @@ test "a record can be corrected after a later one" {
   later: List<(Text, Entry)> = [("wed", trip("Bob Cy", "Cy"))]
   expect correct_later(monday(), "tue", trip("Ann Cy", "Cy"), trip("Ann Bob", "Bob"), later, "Cy")
     == 0
+}
+
+test "a plan can be recorded, and so can cars that are written by hand" {
+  attendees: List<Attendee> = [Attendee { name: "Ann" }, Attendee { name: "Bob" }]
+  var ledger = monday()
+  expect record_plan(edit ledger, "tue", attendees, 2)
+  expect ledger.standing("Bob") == Fraction(2, 3)
+  record_cars(edit ledger, "wed", Occasion {
+    attendees,
+    cars: [Car { driver: "Ann", riders: ["Bob"] }],
+  })
+
+  expect ledger.standing("Bob") == Fraction(1, 6)
 }
 
 test "anyone can leave" {
