@@ -35,12 +35,53 @@ fn main() {
 }
 ```
 
-demo/main.stet goes through a week in a carpool, with a volunteer, a day with two cars, and saving.
+demo/main.stet goes through a week in a carpool, with a volunteer, a day with two cars, a planned day, and saving.
+
+## A day from plan to record
+A plan says who rides with whom, and leaves at home the cars that aren't needed.
+
+```stet
+import local/turns { Attendee, Ledger, Occasion }
+
+fn main() {
+  var ledger = Ledger.new()
+  attendees: List<Attendee> = [
+    Attendee { name: "Ann", capacity: 2 },
+    Attendee { name: "Bob", capacity: 2 },
+    Attendee { name: "Cy", capacity: 5 },
+    Attendee { name: "Di", role: :exempt, wish: "Ann" },
+    Attendee { name: "Ed", role: :exempt },
+    Attendee { name: "Flo", role: :exempt },
+  ]
+
+  // Ann, Bob and Cy are chosen, but Ann and Cy have room for everyone.
+  plan = ledger.plan(attendees)
+  Console.print("Spared: {plan.spared.join(", ")}")  // Bob
+  for car in plan.cars {
+    Console.print("{car.driver}: {car.riders.join(", ")}")  // Ann: Di, and Cy: Bob, Ed, Flo
+  }
+
+  // Two cars count as two turns, so each of the six shares is 1/3.
+  ledger.record("2027-01-05", :occasion(Occasion { attendees, cars: plan.cars, burden: 2 }))
+  for standing in ledger.standings() {
+    Console.print("{standing.name} {standing.turns}")  // Each rider -1/3, Ann 1/3, Cy 1
+  }
+}
+```
+
+- **Who drives.** The plan goes through the chosen servers from last to first, and spares each one if the others have room for everyone. A volunteer is spared only if all of the servers are volunteers.
+- **Who rides with whom.** Each `wish` that names a driver with a free seat is granted, in the order listed, and any other is ignored. Each remaining rider takes the car with the fewest people that has a free seat, and a tie goes to the earlier server.
+- **The credit.** Each driver gets the shares of everyone in their car, their own included, so driving alone earns nothing.
+- **If the day went differently,** write the cars by hand, as in `Car { driver: "Ann", riders: ["Bob"] }`, or correct the record later. Every attendee needs exactly one seat, and nobody else may have one. An overfull car or an exempt driver is accepted.
+- **The drivers are the servers,** so you can leave out `servers`, which then reads back empty. If you list any, they must be just the drivers, in any order. For an occasion without cars, leave out `cars` or make it `none`, since an empty list seats nobody and is refused.
+
+Someone with a small car may often be spared, and so fall behind. A settlement makes that up: `ledger.settlement(name)` works for someone who stays as well as for a leaver.
 
 ## The calls
 | On a `Ledger` | What it does |
 |-|-|
 | `choose(attendees)` | Returns who is `recommended`, and the `servers` once volunteers have stepped in. It records nothing. |
+| `plan(attendees)` | Returns the `cars`, each a `driver` and `riders`, and the servers who are `spared`. It records nothing. |
 | `record(id, entry)` | Adds an `:occasion(…)` or a `:payment(…)` under a new id of your choice. |
 | `correct(id, entry)`, `erase(id)` | Replaces or removes a record, however old. |
 | `get(id)`, `ids()` | Reads the records. |
@@ -50,17 +91,19 @@ demo/main.stet goes through a week in a carpool, with a volunteer, a day with tw
 
 - An attendee's `role` is `:able` (the default), `:volunteer` or `:exempt`. Someone who's exempt isn't asked to serve, but is still charged.
 - `capacity` is how many people someone can carry, counting themselves. Without one, they can carry any group. If the first choice can't carry everyone, the next furthest behind is added, and so on.
-- `burden` is a whole number for the whole occasion, and is 1 by default. Use any unit, such as turns, kilometers or cents, but keep to one in each ledger. Several servers share the credit equally. To credit them unequally, record an occasion for each.
+- `burden` is a whole number for the whole occasion, and is 1 by default. Use any unit, such as turns, kilometers or cents, but keep to one in each ledger. Several servers share the credit equally, unless the occasion gives its `cars`.
 - A call that's refused fails with a `Problem`, which prints as a sentence, and changes nothing.
 - A `Fraction` prints as `-2/3`, and has `add`, `mul`, `compare`, `sign` and `rounded`. At 900 cents a turn, a payment is `payment.amount.mul(Fraction(900)).rounded()` cents. A half goes to the even number, unless you pass another rounding. Record the exact payments, since rounded ones may not add up to what the leaver owes or is owed.
 - To save a ledger, use `json.encode(ledger)` and `json.decode_saved<Ledger>(text)`. Don't use plain `json.decode`, which skips a field that it doesn't know, and so reads a misspelled `burden` as 1. The package itself uses no files, clock or network.
+- A ledger that was saved before there were cars and wishes loads with the same standings. If stet reports `old-bytes` when you upgrade, run `stet accept src/main.stet ledger.Ledger:same ledger.SavedRecord:same`.
 
-Only `erase`, `ids` and saving go through the whole history. Choosing and recording 100,000 occasions for a group of ten takes about 0.3 seconds. There's no limit on a fraction's digits, so limit the size of any amount that a stranger sends you. A very long denominator slows every later call, even after its record is corrected or erased, until the ledger is saved and loaded again.
+Only `erase`, `ids` and saving go through the whole history. Choosing and recording 100,000 occasions for a group of ten takes about 0.3 seconds, and planning and recording one day for 100,000 people takes under 0.1. There's no limit on a fraction's digits, so limit the size of any amount that a stranger sends you. A very long denominator slows every later call, even after its record is corrected or erased, until the ledger is saved and loaded again.
 
 ## What's proved
 **Standings**
 - The standings add up to exactly zero.
 - Each standing is exactly the person's credits less their equal shares, plus what they paid less what they were paid, over the records as they now stand.
+- Recording an occasion with cars moves each driver ahead by exactly one share for each rider, and each rider back by exactly one. So driving alone never changes a standing.
 - Recording an occasion that someone missed never changes their standing.
 - Ledgers with the same records have the same standings, so correcting an old record gives the same standings as recording it correctly at first.
 - `standings` lists everyone who isn't at zero once, from the furthest behind, with ties by name in byte order.
@@ -70,6 +113,13 @@ Only `erase`, `ids` and saving go through the whole history. Choosing and record
 - The servers are picked in the same way, but with every volunteer before anyone else. Nobody is made to serve while a volunteer sits out, and with no volunteers, the servers are those recommended.
 - Neither the recommended nor the servers include anyone who is exempt or away, or anyone twice. Each list can carry the group, and couldn't without its last person. `choose` fails only if a name is repeated, nobody is there, or all who are able can't carry the group.
 
+**Planning**
+- Everyone present has exactly one seat, nobody else has any, and no car is over its capacity.
+- Unless they volunteered, nobody drives when the other cars have room for everyone, or while a volunteer sits out.
+- Each of the servers that `choose` gives either drives or is spared, and nobody else is in either list. Both keep the servers' order.
+- `plan` is refused exactly when `choose` is, with the same `Problem`.
+- Recording a plan's cars with its attendees always succeeds, under a new id and with a burden that isn't negative.
+
 **Settling**
 - A settlement's payments add up to exactly what the leaver owes or is owed. Each is with a different person on the other side of zero, and is no more than that person's own standing.
 - They start with whoever is furthest on the other side, with ties by name in byte order, and each but the last brings that person to zero. No smaller group could settle with the leaver without someone passing zero.
@@ -77,6 +127,7 @@ Only `erase`, `ids` and saving go through the whole history. Choosing and record
 
 **Records**
 - `record`, `correct` and `erase` leave every other record alone, and change nothing if they fail. An id that's in use is refused.
+- An occasion with cars is only accepted if they seat each attendee once and nobody else, and any servers that it lists are just its drivers.
 - `ids` lists each record once, in the order recorded, and a corrected record keeps its place.
 - From the list of records that it saves, a ledger is rebuilt with the same records in the same order. Turning that list into JSON and back is only tested.
 
@@ -90,8 +141,10 @@ Only `erase`, `ids` and saving go through the whole history. Choosing and record
 The proofs cover calls that return, and take the claims of `big` and the standard library as given. Two things are checked on every call, and panic if they're false: that dividing by a greatest common divisor leaves no remainder, and that the denominator which you give `Fraction(…)` is positive.
 
 ## What's only tested
-- That a ledger's JSON reads back the same, with any role, capacity, name or amount, and that a file with an invalid record or an unknown field is refused.
+- Which servers a plan spares when there's a choice, that it spares a volunteer when it may, and that wishes never change who drives.
+- Which car each rider takes, by their wish or otherwise, and that a car's riders are in the attendees' order.
+- That a ledger's JSON reads back the same, with any role, capacity, wish, cars, name or amount, and that a file with an invalid record or an unknown field is refused.
 - That a fraction is in lowest terms, which `==` on fractions relies on, and how it's written and read as text.
 - The sentence that a `Problem` prints.
 
-The tests also compare the package with a plain model of eight people (tests/model.tests), and try a crowd of sixty whose standings don't fit in an Int (tests/crowd.tests).
+The tests also compare the package with a plain model of eight people (tests/model.tests), whose plans go up to forty, and try a crowd of sixty whose standings don't fit in an Int (tests/crowd.tests).

@@ -15,6 +15,19 @@ fn drive(edit ledger: Ledger, day: Str, attendees: [Attendee]) {
   print_standings(ledger)
 }
 
+// Plans who rides with whom, and records the cars.
+fn drive_by_plan(edit ledger: Ledger, day: Str, attendees: [Attendee]) {
+  plan = ledger.plan(attendees)
+  ledger.record(day, :occasion(Occasion { attendees, cars: plan.cars, burden: plan.cars.size }))
+
+  for car in plan.cars {
+    Console.print("{day}: {car.driver} takes {car.riders.join(", ")}")
+  }
+
+  for name in plan.spared { Console.print("  {name} is spared") }
+  print_standings(ledger)
+}
+
 fn print_standings(ledger: Ledger) {
   standings = ledger.standings().map(standing => "{standing.name} {standing.turns}")
   Console.print("  {standings.join(", ")}")
@@ -45,6 +58,9 @@ fn main() {
   }
 
   print_standings(ledger)
+
+  eve = Attendee { name: "Eve", capacity: 2, wish: "Ann" }
+  drive_by_plan(edit ledger, "Thursday", [eve, ann, cy, Attendee { ..dee, role: :exempt }])
 
   Console.print("Saved and read back")
   saved = json.encode(ledger)

@@ -17,8 +17,11 @@ test "the demo tells the story of a week" {
       Bob pays Ann for 11/12 of a turn
       Bob pays Cy for 1/6 of a turn
       Dee -1/12, Cy 1/12
+    Thursday: Ann takes Eve, Cy, Dee
+      Eve is spared
+      Dee -1/3, Eve -1/4, Cy -1/6, Ann 3/4
     Saved and read back
-      Dee -1/12, Cy 1/12
+      Dee -1/3, Eve -1/4, Cy -1/6, Ann 3/4
 
     """
 }
