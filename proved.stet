@@ -199,9 +199,6 @@ proof fn one_seat(cars: [Car], at: Int, name: Text) {
 
   claim seats_taken(cars, name) == 1
   claim carried(cars, name) == if cars[at].riders.has(name) { 0 } else { 1 + cars[at].riders.size }
-
-  prove seats_taken(cars.without(at), name) == 0
-  prove carried(cars.without(at), name) == 0
 }
 
 proof fn gains_for_others(

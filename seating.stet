@@ -54,7 +54,6 @@ fn wished_cars(drivers: [Attendee], riders: [Attendee]) -> List<Int?> {
   var car_of = Map<Text, Int>()
   for car, driver in drivers {
     invariant every name, at in car_of { 0 <= at < car and drivers[at].name == name }
-    invariant every earlier in drivers[..car] { car_of.has(earlier.name) }
 
     car_of[driver.name] = car
   }
@@ -73,9 +72,7 @@ fn grant_wishes(wishes: [Int?], capacities: [Int]) -> (List<Int?>, List<Int>) {
   claim result.0.size == wishes.size and are_granted(result.0, result.1, wishes, capacities)
 
   var granted = List<Int?>(), people = List.filled(capacities.size, 1)
-  for at, wish in wishes {
-    invariant granted.size == at and are_granted(granted, people, wishes, capacities)
-
+  for wish in wishes {
     if wish is some(car) and people[car] < capacities[car] {
       people[car] += 1
       granted.push(car)
@@ -106,8 +103,6 @@ fn Fleet.new(capacities: [Int], take people: List<Int>) -> Fleet {
 
   var open = Heap<Opening>()
   for car, capacity in capacities {
-    invariant are_openings(open.items(), people, capacities, car)
-
     if people[car] < capacity { open.push(Opening { car, people: people[car] }, fills_first) }
   }
 
@@ -121,10 +116,11 @@ fn Fleet.take_seat(edit self) -> Int {
   claim @capacities == old @capacities and 0 <= result < @capacities.size
   claim @people == (old @people).with_item_at(result, (old @people)[result] + 1)
 
-  // These steps show that the panic below is never reached.
-  spec free = free_car(@people, @capacities)
-  prove @open.items().count_of(Opening { car: free, people: @people[free] }) == 1
-  prove @open.size > 0
+  // No claim needs this step. It shows that the panic below is never reached.
+  prove @open.size > 0 by {
+    spec free = free_car(@people, @capacities)
+    prove @open.items().count_of(Opening { car: free, people: @people[free] }) == 1
+  }
 
   Opening { car, .. } = @open.pop(fills_first) else panic("the cars have room for everyone")
   @people[car] += 1

@@ -38,18 +38,15 @@ proof fn drives_or_rides(attendees: [Attendee], drivers: [Attendee], riders: [At
   claim drivers.size + riders.size == attendees.size
 
   spec seated = drivers.map(driver => driver.name) + riders.map(rider => rider.name)
-  prove riders.all_distinct(rider => rider.name)
   prove every name: Text {
     times_listed(drivers, name) + times_listed(riders, name) == Int(present.has(name))
       and seated.count_of(name) == present.count_of(name)
   } by {
     listed_once(attendees, name)
     listed_once(drivers, name)
-    listed_once(riders, name)
   }
 
   prove is_permutation(seated, present)
-  permutation_size(seated, present)
 }
 
 // What's left of the servers, once some are spared.
@@ -72,9 +69,6 @@ proof fn divided_by_set(plan: Plan, chosen: [Text], spared: Set<Text>) {
   claim plan.divides_up(chosen)
 
   prove every name in chosen { plan.spared.has(name) == spared.has(name) }
-
-  filter_same(chosen, name => spared.has(name), name => plan.spared.has(name))
-  filter_same(chosen, name => not spared.has(name), name => not plan.spared.has(name))
 }
 
 proof fn who_drives(plan: Plan, chosen: [Text]) {
@@ -82,8 +76,4 @@ proof fn who_drives(plan: Plan, chosen: [Text]) {
 
   claim every car in plan.cars { chosen.has(car.driver) }
   claim every name in chosen { plan.spared.has(name) or drives(plan.cars, name) }
-
-  spec drivers = plan.cars.map(car => car.driver)
-  prove every car in plan.cars { drivers.has(car.driver) }
-  prove every name in chosen { plan.spared.has(name) or drivers.has(name) }
 }
