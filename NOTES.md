@@ -1,7 +1,7 @@
 # Notes
 
 ## Open questions about the spec
-None.
+- **What should a rename do when both names attend one occasion, or one pays the other?** The ticket doesn't say. The record would list someone twice, or have them pay themselves, and neither can be recorded or loaded. Merging the two attendees would change everyone else's share, and dropping the payment would lose a record. So for now the whole rename is refused, with the id of the first such record, which the caller has to correct or erase before trying again.
 
 ## Rules that must always hold
 1. The standings add up to exactly zero.
@@ -14,6 +14,8 @@ None.
 8. In a plan, everyone present has exactly one seat, no car is over its capacity, and unless I volunteered, I never drive when the other cars have room for everyone.
 9. Recording a plan's cars with its attendees, under a new id and with a burden that isn't negative, always succeeds.
 10. On an occasion with cars, a driver gains exactly one share for each rider, and each rider loses exactly one. So driving only myself never changes my standing.
+11. Once I've been renamed to a different name, no record holds my old one, and my standing is exactly the sum of what the two names stood at.
+12. Renaming someone else never changes my standing.
 
 ## Other rules that a user would notice
 - Names and ids are compared exactly, so "Ann" and "ann" are two people. There's no list of members: a person exists by being named.
@@ -32,5 +34,9 @@ None.
 - A settlement is exact, and only a suggestion until the caller records it.
 - A leaver who is behind pays those furthest ahead, and one who is ahead is paid by those furthest behind.
 - A correction leaves later records as they are, payments included. So it can leave someone who has settled with more to settle.
+- A rename puts the right name wherever a record holds the whole, exact wrong one: as an attendee, a wish, a server, a driver, a rider, a payer or a payee. All else stays as it was written, ids included. It returns the ids of the records that it changed, in the order recorded.
+- A rename is refused if no record holds the wrong name. Otherwise, if the two names are the same, it changes nothing and returns no ids.
+- A wish never stops a rename, even if it leaves someone wishing for themselves.
+- A rename isn't remembered, so a later record with the wrong name starts a new person at zero.
 - An amount may have any number of digits, and a fraction's denominator must be positive.
 - JSON is the way to save. A saved ledger with an invalid record or a repeated id is refused whole. So is one with an unknown field, if it's read as README.md says.
