@@ -50,6 +50,8 @@ pub type Problem =
   | absent_in_car(Text)
   | server_without_car(Text)
   | unlisted_driver(Text)
+  | no_such_name(Text)
+  | would_be_listed_twice(name: Text, id: Text)
 
 pub Problem is Shown {
   fn text(self) -> Text {
@@ -70,6 +72,8 @@ pub Problem is Shown {
       :absent_in_car(name) => "{name} is in a car, but isn't among the attendees"
       :server_without_car(name) => "{name} is listed as a server, but didn't drive"
       :unlisted_driver(name) => "{name} drove, but isn't among the servers"
+      :no_such_name(name) => "no record holds the name {name}"
+      :would_be_listed_twice(name, id) => "{name} would be listed twice in the record called {id}"
     }
   }
 }

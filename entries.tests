@@ -24,6 +24,10 @@ expect "{Problem.two_seats("Cy")}" == "Cy has two seats"
 expect "{Problem.absent_in_car("Zed")}" == "Zed is in a car, but isn't among the attendees"
 expect "{Problem.server_without_car("Cy")}" == "Cy is listed as a server, but didn't drive"
 expect "{Problem.unlisted_driver("Cy")}" == "Cy drove, but isn't among the servers"
+expect "{Problem.no_such_name("Anne")}" == "no record holds the name Anne"
+
+expect "{Problem.would_be_listed_twice("Ann", "mon")}"
+  == "Ann would be listed twice in the record called mon"
 
 expect "{Problem.too_little_room(1)}"
   == "there's no room for 1 person, even if everyone able serves"
