@@ -38,14 +38,21 @@ type Event =
   | trip([Presence; 8], [Offer; 8], Seating?, burden: Small)
   | paid(Person, Person, parts: u16)
 
-type Step = record(Day, Event) | correct(Day, Event) | erase(Day)
+// An event, and the name that each of its people goes by after any renames.
+type Record { event: Event, names: List<Person> }
 
-fn Offer.attendee(self, person: Person) -> Attendee {
+type Step = record(Day, Event) | correct(Day, Event) | erase(Day) | rename(Person, Person)
+
+fn Record.new(event: Event) -> Record { Record { event, names: copy Person.all[..] } }
+
+fn Record.title(self, person: Person) -> Text { @names[Int(person)].title }
+
+fn Offer.attendee(self, person: Person, names: [Person]) -> Attendee {
   Attendee {
-    name: person.title,
+    name: names[Int(person)].title,
     role: @role,
     capacity: Capacity.of(@capacity),
-    wish: @wish.map(other => "{other.title}"),
+    wish: @wish.map(other => "{names[Int(other)].title}"),
   }
 }
 
@@ -59,20 +66,20 @@ fn Seating.driver_of(self, person: Person, presences: [Presence; 8]) -> Person? 
   }
 }
 
-fn Event.entry(self) -> Entry {
-  match self {
+fn Record.entry(self) -> Entry {
+  match @event {
     :trip(presences, offers, seating, burden) => {
       listed = Person.all.sorted_by(person => offers[Int(person)].place)
       present = listed.filter(person => presences[Int(person)] != :away)
       serving = listed.filter(person => presences[Int(person)] == :serves)
-      attendees = present.map(person => offers[Int(person)].attendee(person))
-      servers = serving.map(person => "{person.title}")
+      attendees = present.map(person => offers[Int(person)].attendee(person, @names))
+      servers = serving.map(person => @title(person))
       seats = seating else return :occasion(Occasion { attendees, servers, burden })
       cars = serving.map(driver => {
         riders = present.filter(
           person => person != driver and seats.driver_of(person, presences) == driver
         )
-        Car { driver: driver.title, riders: riders.map(person => "{person.title}") }
+        Car { driver: @title(driver), riders: riders.map(person => @title(person)) }
       })
 
       :occasion(Occasion {
@@ -83,7 +90,11 @@ fn Event.entry(self) -> Entry {
       })
     }
     :paid(payer, payee, parts) => {
-      :payment(Payment { payer: payer.title, payee: payee.title, amount: Fraction(parts, whole) })
+      :payment(Payment {
+        payer: @title(payer),
+        payee: @title(payee),
+        amount: Fraction(parts, whole),
+      })
     }
   }
 }
@@ -95,36 +106,59 @@ fn Event.makes_sense(self) -> Bool {
   }
 }
 
-fn model_standing(history: Map<Day, Event>, person: Person) -> Int {
+fn Event.parts_for(self, person: Person) -> Int {
   var parts = 0
-  for _, event in history {
-    match event {
-      :trip(presences, _, seating, burden) => {
-        own = presences[Int(person)]
-        share = burden * whole / presences.count(p => p != :away)
-        if own != :away { parts -= share }
-        if seating is some(seats) {
-          parts += share * Person.all.count(other => seats.driver_of(other, presences) == person)
-        } else if own == :serves {
-          parts += burden * whole / presences.count(p => p == :serves)
-        }
+  match self {
+    :trip(presences, _, seating, burden) => {
+      own = presences[Int(person)]
+      share = burden * whole / presences.count(p => p != :away)
+      if own != :away { parts -= share }
+      if seating is some(seats) {
+        parts += share * Person.all.count(other => seats.driver_of(other, presences) == person)
+      } else if own == :serves {
+        parts += burden * whole / presences.count(p => p == :serves)
       }
-      :paid(payer, payee, amount) => {
-        if person == payer { parts += amount }
-        if person == payee { parts -= amount }
-      }
+    }
+    :paid(payer, payee, amount) => {
+      if person == payer { parts += amount }
+      if person == payee { parts -= amount }
     }
   }
 
   parts
 }
 
+fn model_standing(history: Map<Day, Record>, name: Person) -> Int {
+  history.values().sum(record => {
+    named = Person.all.filter(person => record.names[Int(person)] == name)
+    named.sum(person => record.event.parts_for(person))
+  })
+}
+
+// Returns the ids of the records that read differently afterward.
+fn model_rename(edit history: Map<Day, Record>, wrong: Person, right: Person) -> List<Text> {
+  if not history.any((_, record) => json.encode(record.entry()).contains("\"{wrong.title}\"")) {
+    fail Problem.no_such_name(wrong.title)
+  }
+
+  var renamed = copy history, ids = List<Text>()
+  for day, edit record in renamed {
+    record.names = record.names.map(name => if name == wrong { right } else { name })
+    record.entry().check() catch _ { fail Problem.would_be_listed_twice(right.title, day.name) }
+    if record.entry() != history[day].entry() { ids.push(day.name) }
+  }
+
+  history = renamed
+  ids
+}
+
 fn apply(edit ledger: Ledger, step: Step) -> Bool {
   {
     match step {
-      :record(day, event) => ledger.record(day.name, event.entry())
-      :correct(day, event) => ledger.correct(day.name, event.entry())
+      :record(day, event) => ledger.record(day.name, Record(event).entry())
+      :correct(day, event) => ledger.correct(day.name, Record(event).entry())
       :erase(day) => ledger.erase(day.name)
+      :rename(wrong, right) => _ = ledger.rename(wrong.title, right.title)
     }
   } catch _ {
     return false
@@ -133,27 +167,44 @@ fn apply(edit ledger: Ledger, step: Step) -> Bool {
   true
 }
 
-fn apply_to_model(edit history: Map<Day, Event>, step: Step) -> Bool {
+fn apply_to_model(edit history: Map<Day, Record>, step: Step) -> Bool {
   match step {
-    :record(day, event) if not history.has(day) and event.makes_sense() => history[day] = event
-    :correct(day, event) if history.has(day) and event.makes_sense() => history[day] = event
+    :record(day, event) if not history.has(day) and event.makes_sense() =>
+      history[day] = Record(event)
+    :correct(day, event) if history.has(day) and event.makes_sense() => history[day] = Record(event)
     :erase(day) if history.has(day) => history.retain((other, _) => other != day)
+    :rename(wrong, right) => _ = model_rename(edit history, wrong, right) catch _ { return false }
     else => return false
   }
 
   true
 }
 
+fn expect_model_rename(
+  take ledger: Ledger,
+  take history: Map<Day, Record>,
+  wrong: Person,
+  right: Person,
+) {
+  ids = model_rename(edit history, wrong, right) catch problem {
+    expect ledger.rename(wrong.title, right.title) fails same and same == problem
+    return
+  }
+
+  expect ledger.rename(wrong.title, right.title) == ids
+}
+
 // Returns the ledger after these steps, and each person's standing in the model.
 fn play(steps: [Step]) -> (Ledger, List<Int>) {
-  var ledger = Ledger.new(), history = Map<Day, Event>()
+  var ledger = Ledger.new(), history = Map<Day, Record>()
   for step in steps {
+    if step is :rename(wrong, right) { expect_model_rename(ledger, history, wrong, right) }
     expect apply(edit ledger, step) == apply_to_model(edit history, step)
   }
 
   expect ledger.ids() == history.keys().map(day => "{day.name}")
   for day in Day.all {
-    expect ledger.get(day.name) == history.get(day).map(event => event.entry())
+    expect ledger.get(day.name) == history.get(day).map(record => record.entry())
   }
 
   (ledger, Person.all.map(person => model_standing(history, person)))
@@ -179,7 +230,7 @@ fn as_listed(offers: [Offer?; 8]) -> List<Person> {
 fn attendees_of(offers: [Offer?; 8]) -> List<Attendee> {
   as_listed(offers).filter_map(person => {
     offer = try offers[Int(person)]
-    offer.attendee(person)
+    offer.attendee(person, Person.all)
   })
 }
 
