@@ -99,9 +99,46 @@ fn run_plans() {
   confirm(plan_day("one bus", bikes + [Attendee { name: "bus" }]).size == 1, "the rest are spared")
 }
 
+// Renames someone to Ann. That takes well under a second, and would take billions of steps if each
+// changed record or attendee went through all of the others.
+fn rename_to_ann(edit ledger: Ledger, wrong: Str, title: Str) -> List<Text> {
+  start = Clock.monotonic()
+  ids = ledger.rename(wrong, "Ann")
+  elapsed = Clock.monotonic() - start
+  Console.print("{title}: {elapsed} to rename")
+  confirm(elapsed < 5s, "a rename takes a few seconds at most")
+  ids
+}
+
+fn rename_in_long_history() {
+  var ledger = Ledger.new()
+  for day in 0..100_000 {
+    name = if day % 2 == 0 { "Anne" } else { "Ann" }
+    attendees: List<Attendee> = [Attendee { name: "Bob" }, Attendee { name }]
+    ledger.record("d{day}", :occasion(Occasion { attendees, servers: ["Bob"], burden: 2 }))
+  }
+
+  ids = rename_to_ann(edit ledger, "Anne", "100000 days")
+  confirm(ids == List.filled_by(50_000, n => "d{n * 2}"), "the even days change")
+  standings = ledger.standings().map(standing => "{standing.name} {standing.turns}")
+  confirm(standings == ["Ann -100000", "Bob 100000"], "the two standings are joined")
+}
+
+fn rename_in_large_group() {
+  attendees = List.filled_by(100_000, n => Attendee { name: "p{n}", capacity: 4, wish: "p24999" })
+  var ledger = Ledger.new()
+  cars = ledger.plan(attendees).cars
+  ledger.record("day", :occasion(Occasion { attendees, cars, burden: attendees.size }))
+  confirm(rename_to_ann(edit ledger, "p24999", "100000 people") == ["day"], "the day changes")
+  confirm(ledger.standing("Ann") == Fraction(3), "the driver keeps their standing")
+  confirm(not json.encode(ledger).contains("p24999"), "the old name is gone")
+}
+
 fn main() {
   run(people: 10, days: 100_000)
   run(people: 1_000, days: 1_000)
   run_guests(100_000)
   run_plans()
+  rename_in_long_history()
+  rename_in_large_group()
 }
