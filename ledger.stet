@@ -1,7 +1,7 @@
 // A group's records, and the standings that follow from them.
 
 part choosing, planning, renaming, saving, settling
-part proofs/choosing, proofs/planning, proofs/settling
+part proofs/choosing, proofs/planning, proofs/renaming, proofs/settling
 
 import big { Integer }
 import json { Json }
@@ -11,7 +11,9 @@ import ./entries {
   seats_just, seats_taken,
 }
 import ./fraction { Fraction, ratio }
-import ./names { holds, renamed, takes_part }
+import ./names {
+  holds, involves_both, is_renaming, mentions, merged, renamed, renaming_merges, takes_part,
+}
 import ./posting { effect, effect_scales, fits, parts_needed, post }
 import ./seating { fill_cars, times_listed }
 
