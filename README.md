@@ -35,7 +35,7 @@ fn main() {
 }
 ```
 
-demo/main.stet goes through a week in a carpool, with a volunteer, a day with two cars, a planned day, and saving.
+demo/main.stet goes through a week in a carpool, with a volunteer, a day with two cars, a planned day, a misspelled name, and saving.
 
 ## A day from plan to record
 A plan says who rides with whom, and leaves at home the cars that aren't needed.
@@ -77,6 +77,32 @@ fn main() {
 
 Someone with a small car may often be spared, and so fall behind. A settlement makes that up: `ledger.settlement(name)` works for someone who stays as well as for a leaver.
 
+## Putting a misspelled name right
+Names are compared exactly, so a misspelling splits one person's turns between two standings. `rename` joins them again.
+
+```stet
+import local/turns { Attendee, Ledger, Occasion }
+
+fn main() {
+  var ledger = Ledger.new()
+  monday: List<Attendee> = [Attendee { name: "Ann" }, Attendee { name: "Bob" }]
+  tuesday: List<Attendee> = [Attendee { name: "Anne" }, Attendee { name: "Bob" }]
+  ledger.record("mon", :occasion(Occasion { attendees: monday, servers: ["Ann"] }))
+  ledger.record("tue", :occasion(Occasion { attendees: tuesday, servers: ["Anne"] }))
+
+  changed = ledger.rename("Anne", "Ann")  // The wrong name comes first.
+  Console.print("Changed: {changed.join(", ")}")  // tue
+  for standing in ledger.standings() {
+    Console.print("{standing.name} {standing.turns}")  // Bob -1, Ann 1
+  }
+}
+```
+
+- **What changes.** The right name, which may be new, goes wherever a record holds the whole, exact wrong one: as an attendee, a wish, a server, a driver, a rider, a payer or a payee. All else stays as it was written, ids included.
+- **If no record holds the wrong name,** the call fails with `:no_such_name(wrong)`. Otherwise, if the two names are the same, it changes nothing and returns no ids.
+- **If both names attend one occasion, or one pays the other,** the call fails with `:would_be_listed_twice(right, id)`, for the first such record, and changes nothing. They may be two people. If they aren't, correct or erase that record, and rename again. A wish never stops a rename.
+- **A rename isn't remembered.** A later record with the wrong name starts a new person at zero, and renaming back doesn't split two names that were joined.
+
 ## The calls
 | On a `Ledger` | What it does |
 |-|-|
@@ -84,6 +110,7 @@ Someone with a small car may often be spared, and so fall behind. A settlement m
 | `plan(attendees)` | Returns the `cars`, each a `driver` and `riders`, and the servers who are `spared`. It records nothing. |
 | `record(id, entry)` | Adds an `:occasion(…)` or a `:payment(…)` under a new id of your choice. |
 | `correct(id, entry)`, `erase(id)` | Replaces or removes a record, however old. |
+| `rename(wrong, right)` | Puts a name right in every record, and returns the ids of those that changed, in the order recorded. |
 | `get(id)`, `ids()` | Reads the records. |
 | `standing(name)` | Returns how far ahead someone is, or behind if it's negative. A newcomer stands at zero. |
 | `standings()` | Lists everyone who isn't at zero, from the furthest behind. |
@@ -95,9 +122,9 @@ Someone with a small car may often be spared, and so fall behind. A settlement m
 - A call that's refused fails with a `Problem`, which prints as a sentence, and changes nothing.
 - A `Fraction` prints as `-2/3`, and has `add`, `mul`, `compare`, `sign` and `rounded`. At 900 cents a turn, a payment is `payment.amount.mul(Fraction(900)).rounded()` cents. A half goes to the even number, unless you pass another rounding. Record the exact payments, since rounded ones may not add up to what the leaver owes or is owed.
 - To save a ledger, use `json.encode(ledger)` and `json.decode_saved<Ledger>(text)`. Don't use plain `json.decode`, which skips a field that it doesn't know, and so reads a misspelled `burden` as 1. The package itself uses no files, clock or network.
-- A ledger that was saved before there were cars and wishes loads with the same standings. If stet reports `old-bytes` when you upgrade, run `stet accept src/main.stet ledger.Ledger:same ledger.SavedRecord:same`.
+- A ledger that an earlier version saved, even before there were cars and wishes, loads with the same standings. If stet reports `old-bytes` when you upgrade, run `stet accept src/main.stet ledger.Ledger:same ledger.SavedRecord:same`.
 
-Only `erase`, `ids` and saving go through the whole history. Choosing and recording 100,000 occasions for a group of ten takes about 0.3 seconds, and planning and recording one day for 100,000 people takes under 0.1. There's no limit on a fraction's digits, so limit the size of any amount that a stranger sends you. A very long denominator slows every later call, even after its record is corrected or erased, until the ledger is saved and loaded again.
+Only `erase`, `rename`, `ids` and saving go through the whole history. Choosing and recording 100,000 occasions for a group of ten takes about 0.3 seconds, and planning and recording one day for 100,000 people takes under 0.1, as does a rename in 100,000 records. There's no limit on a fraction's digits, so limit the size of any amount that a stranger sends you. A very long denominator slows every later call, even after its record is corrected or erased, until the ledger is saved and loaded again.
 
 ## What's proved
 **Standings**
@@ -131,6 +158,13 @@ Only `erase`, `ids` and saving go through the whole history. Choosing and record
 - `ids` lists each record once, in the order recorded, and a corrected record keeps its place.
 - From the list of records that it saves, a ledger is rebuilt with the same records in the same order. Turning that list into JSON and back is only tested.
 
+**Renaming**
+- Once someone has been renamed to a different name, no record holds the old one, which stands at zero. The new one stands at exactly the sum of what the two stood at.
+- A rename never changes the standing of any third name.
+- Each record has the right name wherever it had the wrong one, and is the same in all else. The ids and their order don't change.
+- It returns the ids of the records that held the wrong name, in the order recorded. If the two names are the same, it returns no ids and changes nothing.
+- It's refused exactly when no record holds the wrong name, or the names differ and both attend one occasion or one pays the other. A refused rename changes nothing.
+
 **Refusals**
 - The `Problem` that a call fails with is true of that call, down to the name, the id or the number of missing seats. If several are true, it may be any of them.
 
@@ -143,6 +177,7 @@ The proofs cover calls that return, and take the claims of `big` and the standar
 ## What's only tested
 - Which servers a plan spares when there's a choice, that it spares a volunteer when it may, and that wishes never change who drives.
 - Which car each rider takes, by their wish or otherwise, and that a car's riders are in the attendees' order.
+- That of several records which stop a rename, the `Problem` gives the first.
 - That a ledger's JSON reads back the same, with any role, capacity, wish, cars, name or amount, and that a file with an invalid record or an unknown field is refused.
 - That a fraction is in lowest terms, which `==` on fractions relies on, and how it's written and read as text.
 - The sentence that a `Problem` prints.

@@ -62,6 +62,10 @@ fn main() {
   eve = Attendee { name: "Eve", capacity: 2, wish: "Ann" }
   drive_by_plan(edit ledger, "Thursday", [eve, ann, cy, Attendee { ..dee, role: :exempt }])
 
+  changed = ledger.rename("Eve", "Eva")
+  Console.print("Eve is really Eva, which changes {changed.join(" and ")}")
+  print_standings(ledger)
+
   Console.print("Saved and read back")
   saved = json.encode(ledger)
   print_standings(load(saved))

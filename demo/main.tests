@@ -20,8 +20,10 @@ test "the demo tells the story of a week" {
     Thursday: Ann takes Eve, Cy, Dee
       Eve is spared
       Dee -1/3, Eve -1/4, Cy -1/6, Ann 3/4
+    Eve is really Eva, which changes Thursday
+      Dee -1/3, Eva -1/4, Cy -1/6, Ann 3/4
     Saved and read back
-      Dee -1/3, Eve -1/4, Cy -1/6, Ann 3/4
+      Dee -1/3, Eva -1/4, Cy -1/6, Ann 3/4
 
     """
 }
