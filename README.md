@@ -117,7 +117,7 @@ fn main() {
 | `settlement(name)` | Suggests payments that bring a leaver to zero. Record them once they're made. |
 
 - An attendee's `role` is `:able` (the default), `:volunteer` or `:exempt`. Someone who's exempt isn't asked to serve, but is still charged.
-- `capacity` is how many people someone can carry, counting themselves. Without one, they can carry any group. If the first choice can't carry everyone, the next furthest behind is added, and so on.
+- `capacity` is how many people someone can carry, counting themselves. It must be at least 1, so make someone with no car `:exempt`. Without a capacity, they can carry any group. If the first choice can't carry everyone, the next furthest behind is added, and so on.
 - `burden` is a whole number for the whole occasion, and is 1 by default. Use any unit, such as turns, kilometers or cents, but keep to one in each ledger. Several servers share the credit equally, unless the occasion gives its `cars`.
 - A call that's refused fails with a `Problem`, which prints as a sentence, and changes nothing.
 - A `Fraction` prints as `-2/3`, and has `add`, `mul`, `compare`, `sign` and `rounded`. At 900 cents a turn, a payment is `payment.amount.mul(Fraction(900)).rounded()` cents. A half goes to the even number, unless you pass another rounding. Record the exact payments, since rounded ones may not add up to what the leaver owes or is owed.
@@ -138,7 +138,8 @@ Only `erase`, `rename`, `ids` and saving go through the whole history. Choosing 
 **Choosing**
 - The first recommendation is an able attendee who is furthest behind, and each later one is the furthest behind of those left. A tie goes to whoever is listed first.
 - The servers are picked in the same way, but with every volunteer before anyone else. Nobody is made to serve while a volunteer sits out, and with no volunteers, the servers are those recommended.
-- Neither the recommended nor the servers include anyone who is exempt or away, or anyone twice. Each list can carry the group, and couldn't without its last person. `choose` fails only if a name is repeated, nobody is there, or all who are able can't carry the group.
+- Neither the recommended nor the servers include anyone who is exempt or away, or anyone twice. Each list can carry the group, and couldn't without its last person.
+- `choose` fails only if a name is repeated, nobody is there, or those who are able can't carry the group between them.
 
 **Planning**
 - Everyone present has exactly one seat, nobody else has any, and no car is over its capacity.
@@ -149,35 +150,38 @@ Only `erase`, `rename`, `ids` and saving go through the whole history. Choosing 
 
 **Settling**
 - A settlement's payments add up to exactly what the leaver owes or is owed. Each is with a different person on the other side of zero, and is no more than that person's own standing.
-- They start with whoever is furthest on the other side, with ties by name in byte order, and each but the last brings that person to zero. No smaller group could settle with the leaver without someone passing zero.
-- Recording them under new ids always succeeds, if the ledger hasn't changed since they were suggested. The leaver then stands at exactly zero, and everyone else is between zero and where they stood.
+- The payments start with whoever is furthest on the other side, with ties by name in byte order, and each but the last brings the other person to zero. No smaller group could settle with the leaver without someone passing zero.
+- Recording the payments under new ids always succeeds, if the ledger hasn't changed since they were suggested. The leaver then stands at exactly zero, and everyone else is between zero and where they stood.
 
 **Records**
-- `record`, `correct` and `erase` leave every other record alone, and change nothing if they fail. An id that's in use is refused.
+- `record`, `correct` and `erase` leave every other record alone, and change nothing if they fail. `record` refuses an id that's in use.
 - An occasion with cars is only accepted if they seat each attendee once and nobody else, and any servers that it lists are just its drivers.
 - `ids` lists each record once, in the order recorded, and a corrected record keeps its place.
-- From the list of records that it saves, a ledger is rebuilt with the same records in the same order. Turning that list into JSON and back is only tested.
+- Saving and loading keeps every record, in order, as long as the JSON is written and read correctly. That part is only tested.
 
 **Renaming**
 - Once someone has been renamed to a different name, no record holds the old one, which stands at zero. The new one stands at exactly the sum of what the two stood at.
-- A rename never changes the standing of any third name.
+- A rename never changes anyone else's standing.
 - Each record has the right name wherever it had the wrong one, and is the same in all else. The ids and their order don't change.
-- It returns the ids of the records that held the wrong name, in the order recorded. If the two names are the same, it returns no ids and changes nothing.
-- It's refused exactly when no record holds the wrong name, or the names differ and both attend one occasion or one pays the other. A refused rename changes nothing.
+- `rename` returns the ids of the records that held the wrong name, in the order recorded. If the two names are the same, it returns no ids and changes nothing.
+- A rename is refused if no record holds the wrong name. A rename to a different name is also refused if both attend one occasion, or one pays the other. Nothing else stops a rename, and a refused one changes nothing.
 
 **Refusals**
-- The `Problem` that a call fails with is true of that call, down to the name, the id or the number of missing seats. If several are true, it may be any of them.
+- The reason that a `Problem` gives is true, down to the name, the id or the number of missing seats. If a call has several things wrong with it, the reason may be any of them.
 
 **Numbers**
 - A fraction's `add`, `mul`, `compare` and `sign` are exact, and `rounded` rounds as it's asked to.
 - No sum in this package overflows, and no index is out of range.
 
-The proofs cover calls that return, and take the claims of `big` and the standard library as given. Two things are checked on every call, and panic if they're false: that dividing by a greatest common divisor leaves no remainder, and that the denominator which you give `Fraction(…)` is positive.
+The proofs trust the standard library and `big`, Stet's package for large numbers. They say nothing about a call that panics. Three things are checked as your program runs, and panic if they're false:
+- A capacity that you give an `Attendee` is at least 1.
+- A denominator that you give `Fraction(…)` is positive.
+- Inside the package, dividing by a greatest common divisor leaves no remainder.
 
 ## What's only tested
 - Which servers a plan spares when there's a choice, that it spares a volunteer when it may, and that wishes never change who drives.
 - Which car each rider takes, by their wish or otherwise, and that a car's riders are in the attendees' order.
-- That of several records which stop a rename, the `Problem` gives the first.
+- That the `Problem` names the earliest record, when several stop a rename.
 - That a ledger's JSON reads back the same, with any role, capacity, wish, cars, name or amount, and that a file with an invalid record or an unknown field is refused.
 - That a fraction is in lowest terms, which `==` on fractions relies on, and how it's written and read as text.
 - The sentence that a `Problem` prints.
