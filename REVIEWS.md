@@ -22,3 +22,22 @@ The owner has already settled these, and they behave as documented:
 - Rounded payments may not add up. At 100 cents a turn, someone owed 2/3 by two people gets 33 + 33 cents.
 - `Fraction(1, 0)` and `Fraction(1, -2)` panic.
 - After a payment with a denominator of 100,000 digits is recorded and erased, recording 100,000 occasions takes 14 seconds instead of 0.2.
+
+## 2027-01-07, of 39cef3c
+**No bug found.** The code is the same as in the review above, so I looked where that one didn't.
+
+### What I tried
+All of it was through programs that import the package.
+- About 477,000 edits of one saved ledger, each with a byte changed or added, or a stretch dropped or repeated. A separate reader with exact fractions refused the same ones, and gave the same standings for the 4,298 that loaded.
+- Files as another program might write them, with `type` last, escapes in field names, null cars, a byte-order mark, and amounts such as "-0", "+1/+2", "007/014", "1 1/2" and "1,000". Each was read as meant, or refused. Half a surrogate pair in a name is read as U+FFFD, but the package never saves one.
+- Passing a ledger's own ids, records and names back to it, changing it after taking a copy, erasing everything and using the ids again, and 200 tasks that record under 50 ids at once. Nothing was lost or counted twice. The compiler stops a caller from changing a fraction's parts.
+- 20 histories of up to 70 people, with the largest burdens and capacities, and names that sort differently in UTF-16. Native, JavaScript and WebAssembly builds gave the same text.
+- Saving and loading a million records (143 MB), a million refused calls, one settlement of 500,000 payments, 100,000 guests after that crowd had settled, and a plan with 500,000 cars. Each took under 2 seconds. Planning and recording 500 days for up to 20,000 people took 6.
+- 200 days of following the plans, with and without wishes. With equal cars, everyone ended within half a turn of zero.
+
+### For the owner to decide
+These aren't bugs, but could hurt a user.
+1. **A small car that's always spared costs a newcomer too.** Ann has 2 seats, and Bob and Cy have 5 each. After 200 planned days, Ann stands at -200/3, and the others at 100/3 each. Di then joins with 5 seats, and is made to drive 34 days running. README.md says that Ann falls behind, and that a settlement makes it up. But only NOTES.md warns about newcomers, and only where someone is always exempt.
+2. **A settlement that's out of date is still accepted.** Ann serves Bob once, and both ask for a settlement before either is recorded. Each is told that Bob pays Ann 1/2. Recording both, under "Bob leaves 0" and "Ann leaves 0", leaves Ann at -1/2 and Bob at 1/2. So when several people leave together, the caller has to record each settlement before asking for the next. README.md gives that only as a condition under "What's proved".
+3. **Settling everyone in a huge group takes minutes.** After one planned day with four to a car, settling each person in turn took 0.01 seconds for 1,000 people, 1.4 for 10,000 and 207 for 100,000. I don't count it as a bug, since a call averages a few milliseconds, and no real group is that large. But 100,000 is the size that the ticket on cars gave for planning.
+4. **Clearing out old records is slow.** Erasing the first 5,000 of 10,000 records took half a second, and the first 50,000 of 100,000 took 50. README.md says that each `erase` goes through the whole history.
