@@ -1,8 +1,5 @@
 # Notes
 
-## Open questions about the spec
-- **What should a rename do when both names attend one occasion, or one pays the other?** The ticket doesn't say. The record would list someone twice, or have them pay themselves, and neither can be recorded or loaded. Merging the two attendees would change everyone else's share, and dropping the payment would lose a record. So for now the whole rename is refused, with the id of the first such record, which the caller has to correct or erase before trying again.
-
 ## Rules that must always hold
 1. The standings add up to exactly zero.
 2. Everyone present is charged the same exact share, and those who served are credited with the whole burden.
@@ -19,7 +16,7 @@
 
 ## Other rules that a user would notice
 - Names and ids are compared exactly, so "Ann" and "ann" are two people. There's no list of members: a person exists by being named.
-- The exempt are charged like everyone else present. Someone who's always exempt falls ever further behind and the others get ahead, so a newcomer may be picked many days running.
+- The exempt are charged like everyone else present.
 - A volunteer doesn't replace the recommendation. A choice says both who is recommended and who serves.
 - With cars, each driver is credited with the shares of everyone in their car, their own included. Without cars, the servers share the credit equally.
 - A record says what happened. Any attendee may be recorded as serving or driving, even one who was exempt or had too little room, but someone who was away may not.
@@ -32,10 +29,12 @@
 - If more people volunteer than it takes, those furthest behind serve.
 - Ties in the standings and in a settlement go by name, in byte order.
 - A settlement is exact, and only a suggestion until the caller records it.
+- A settlement is for the ledger as it stands, and a valid payment is accepted even if it pushes someone past zero. So when several people leave, each settlement has to be recorded before the next is asked for.
 - A leaver who is behind pays those furthest ahead, and one who is ahead is paid by those furthest behind.
 - A correction leaves later records as they are, payments included. So it can leave someone who has settled with more to settle.
 - A rename puts the right name wherever a record holds the whole, exact wrong one: as an attendee, a wish, a server, a driver, a rider, a payer or a payee. All else stays as it was written, ids included. It returns the ids of the records that it changed, in the order recorded.
 - A rename is refused if no record holds the wrong name. Otherwise, if the two names are the same, it changes nothing and returns no ids.
+- A rename is refused whole if both names attend one occasion or one pays the other, even in a settlement. The problem names the first such record.
 - A wish never stops a rename, even if it leaves someone wishing for themselves.
 - A rename isn't remembered, so a later record with the wrong name starts a new person at zero.
 - An amount may have any number of digits, and a fraction's denominator must be positive.

@@ -35,6 +35,8 @@ fn main() {
 }
 ```
 
+**When several people leave, record each settlement before you ask for the next.** A settlement is for the ledger as it stands, and a valid payment is accepted even if it pushes someone past zero. Otherwise two leavers may both be told to pay the same debt, and money goes to the wrong person.
+
 demo/main.stet goes through a week in a carpool, with a volunteer, a day with two cars, a planned day, a misspelled name, and saving.
 
 ## A day from plan to record
@@ -100,7 +102,7 @@ fn main() {
 
 - **What changes.** The right name, which may be new, goes wherever a record holds the whole, exact wrong one: as an attendee, a wish, a server, a driver, a rider, a payer or a payee. All else stays as it was written, ids included.
 - **If no record holds the wrong name,** the call fails with `:no_such_name(wrong)`. Otherwise, if the two names are the same, it changes nothing and returns no ids.
-- **If both names attend one occasion, or one pays the other,** the call fails with `:would_be_listed_twice(right, id)`, for the first such record, and changes nothing. They may be two people. If they aren't, correct or erase that record, and rename again. A wish never stops a rename.
+- **If both names attend one occasion, or one pays the other, even in a settlement,** the call fails with `:would_be_listed_twice(right, id)`, for the first such record, and changes nothing. They may be two people. If they aren't, correct or erase that record, and rename again. A wish never stops a rename.
 - **A rename isn't remembered.** A later record with the wrong name starts a new person at zero, and renaming back doesn't split two names that were joined.
 
 ## The calls
@@ -123,6 +125,12 @@ fn main() {
 - A `Fraction` prints as `-2/3`, and has `add`, `mul`, `compare`, `sign` and `rounded`. At 900 cents a turn, a payment is `payment.amount.mul(Fraction(900)).rounded()` cents. A half goes to the even number, unless you pass another rounding. Record the exact payments, since rounded ones may not add up to what the leaver owes or is owed.
 - To save a ledger, use `json.encode(ledger)` and `json.decode_saved<Ledger>(text)`. Don't use plain `json.decode`, which skips a field that it doesn't know, and so reads a misspelled `burden` as 1. The package itself uses no files, clock or network.
 - A ledger that an earlier version saved, even before there were cars and wishes, loads with the same standings. If stet reports `old-bytes` when you upgrade, run `stet accept src/main.stet ledger.Ledger:same ledger.SavedRecord:same`.
+
+## Limits
+- **A rename can't join two names that share a record,** as attendees or as payer and payee. It's refused whole, so put a name right before you settle between its two spellings.
+- **A settlement goes out of date** when the ledger changes, and its payments are still accepted. Record each settlement before you ask for the next.
+- **Each settlement goes through everyone who isn't at zero.** Settling all of 1,000 people takes a moment, and all of 100,000 takes minutes.
+- **A newcomer may be picked many days running.** While someone who seldom or never serves falls behind, the others get ahead, and a newcomer starts at zero. Settling with whoever is behind cures that.
 
 Only `erase`, `rename`, `ids` and saving go through the whole history. Choosing and recording 100,000 occasions for a group of ten takes about 0.3 seconds, and planning and recording one day for 100,000 people takes under 0.1, as does a rename in 100,000 records. There's no limit on a fraction's digits, so limit the size of any amount that a stranger sends you. A very long denominator slows every later call, even after its record is corrected or erased, until the ledger is saved and loaded again.
 

@@ -49,3 +49,32 @@ test "a correction after someone has settled can leave them with more to settle"
   expect ledger.standing("Cy") == Fraction(-1)
   expect suggestion(ledger, "Cy") == "Cy pays Ann 2/3, Cy pays Bob 1/3"
 }
+
+fn two_behind_and_two_ahead() -> Ledger {
+  var ledger = Ledger.new()
+  ledger.record("mon", occasion("Ann Bob Cy Di", "Ann", burden: 4))
+  ledger.record("tue", occasion("Bob Cy Di", "Di", burden: 6))
+  ledger
+}
+
+expect table_of(two_behind_and_two_ahead()) == "Bob -3, Cy -3, Ann 3, Di 3"
+
+test "two leavers who settle one after the other leave everyone even" {
+  var ledger = two_behind_and_two_ahead()
+  expect suggestion(ledger, "Bob") == "Bob pays Ann 3"
+  ledger.record("Bob leaves", :payment(ledger.settlement("Bob")[0]))
+  expect suggestion(ledger, "Cy") == "Cy pays Di 3"
+  ledger.record("Cy leaves", :payment(ledger.settlement("Cy")[0]))
+  expect table_of(ledger) == ""
+}
+
+test "a settlement that's out of date is accepted, even if it pushes someone past zero" {
+  asked = two_behind_and_two_ahead()
+  expect suggestion(asked, "Bob") == "Bob pays Ann 3" and suggestion(asked, "Cy") == "Cy pays Ann 3"
+
+  var ledger = copy asked
+  ledger.record("Bob leaves", :payment(asked.settlement("Bob")[0]))
+  ledger.record("Cy leaves", :payment(asked.settlement("Cy")[0]))
+  expect table_of(ledger) == "Ann -3, Di 3"
+  expect suggestion(ledger, "Ann") == "Ann pays Di 3"
+}
