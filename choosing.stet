@@ -67,6 +67,14 @@ pub fn Ledger.choose(self, attendees: [Attendee]) -> Choice fails Problem {
     are_able(result.recommended, attendees) and are_able(result.servers, attendees)
   }
 
+  // I'm never picked if I have no car.
+  claim if succeeds {
+    every attendee in attendees {
+      attendee.capacity != 0
+        or not (result.recommended.has(attendee.name) or result.servers.has(attendee.name))
+    }
+  }
+
   claim if succeeds {
     is_just_enough(result.recommended, attendees) and is_just_enough(result.servers, attendees)
   }

@@ -25,6 +25,14 @@ pub fn Ledger.plan(self, attendees: [Attendee]) -> Plan fails Problem {
 
   claim if succeeds { result.has_no_needless_car(attendees) }
 
+  // If I have no car, I neither drive nor am spared.
+  claim if succeeds {
+    every attendee in attendees {
+      attendee.capacity != 0
+        or not (drives(result.cars, attendee.name) or result.spared.has(attendee.name))
+    }
+  }
+
   // I'm never made to drive while a volunteer sits out.
   claim if succeeds {
     every attendee in attendees {

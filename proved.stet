@@ -1,10 +1,18 @@
 // Rules about several calls, each stated on a function that makes them. This file is only here for
 // its proofs, and the package's users can't import it.
 
-import ./entries { Attendee, Car, Entry, Occasion, has_no_repeats, seats_taken }
+import ./entries { Attendee, Capacity, Car, Entry, Occasion, has_no_repeats, seats_taken }
 import ./fraction { Fraction, equal_ratios }
 import ./ledger { Ledger, moved_by, standings_follow_from_records }
 import ./posting { carried, effect, effect_scales, fits }
+
+// Checks the number of people that a member says they can carry. Any count is kept as it was given,
+// so it never turns into no limit.
+pub fn check_capacity(people: Int) -> Capacity? {
+  claim if people >= 0 { result == people } else { result is none }
+
+  Capacity.of(people)
+}
 
 // Records an entry, and returns how a person's standing compares with what it was. Missing an
 // occasion never changes it.

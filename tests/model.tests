@@ -28,8 +28,8 @@ type Small = Int where 0 <= it <= 5
 // Each person has one of these, so that most generated occasions are valid.
 type Presence = away | rides | serves
 
-// A capacity of zero stands for no limit. People are listed by their places, and so in any order.
-type Offer { role: Role, capacity: Small, place: Small, wish: Person? }
+// People are listed by their places, and so in any order.
+type Offer { role: Role, capacity: Small?, place: Small, wish: Person? }
 
 // Each rider has a number that picks one of the drivers.
 type Seating { picks: [u8; 8], lists_servers: Bool }
@@ -51,7 +51,7 @@ fn Offer.attendee(self, person: Person, names: [Person]) -> Attendee {
   Attendee {
     name: names[Int(person)].title,
     role: @role,
-    capacity: Capacity.of(@capacity),
+    capacity: @capacity.map(seats => Capacity(seats)),
     wish: @wish.map(other => "{names[Int(other)].title}"),
   }
 }
@@ -242,6 +242,7 @@ fn model_pick(parts: [Int], offers: [Offer?; 8], volunteers_first: Bool) -> List
     free = as_listed(offers).filter(person => {
       offers[Int(person)] is some(offer)
         and offer.role != :exempt
+        and offer.capacity != 0
         and not picked.has("{person.title}")
     })
 
@@ -249,8 +250,7 @@ fn model_pick(parts: [Int], offers: [Offer?; 8], volunteers_first: Bool) -> List
     next =
       try (if offered.is_empty() { free } else { offered }).min_by(person => parts[Int(person)])
     picked.push(next.title)
-    capacity = try offers[Int(next)]?.capacity
-    seats += if capacity == 0 { offers.size } else { capacity }
+    seats += offers[Int(next)]?.capacity else offers.size
   }
 
   picked
@@ -260,7 +260,7 @@ test "the choice agrees with the model" (steps: List<Step>, offers: [Offer?; 8])
   (ledger, parts) = play(steps)
   attendees = attendees_of(offers)
   recommended = model_pick(parts, offers, false) else {
-    able = attendees.filter(attendee => attendee.role != :exempt)
+    able = attendees.filter(attendee => attendee.role != :exempt and attendee.capacity != 0)
     short_by = attendees.size - able.sum(attendee => attendee.capacity else attendees.size)
     expected: Problem = if able.is_empty() { :nobody_able } else { :too_little_room(short_by) }
     expect ledger.choose(attendees) fails problem and problem == expected
@@ -332,6 +332,31 @@ test "the plan agrees with the model, and can be recorded" (
   expect_model_plan(edit ledger, "next", attendees_of(offers))
 }
 
+test "having no car gives the same choice and plan as being exempt" (
+  steps: List<Step>,
+  offers: [Offer?; 8],
+  seats: Small?,
+) {
+  ledger = play(steps).0
+  attendees = attendees_of(offers)
+
+  // It makes no difference how much room the exempt have.
+  excused = attendees.map(attendee => if attendee.capacity == 0 {
+    Attendee { ..attendee, role: :exempt, capacity: seats.map(n => Capacity(n)) }
+  } else {
+    attendee
+  })
+
+  choice = ledger.choose(excused) catch problem {
+    expect ledger.choose(attendees) fails same and same == problem
+    expect ledger.plan(attendees) fails same and same == problem
+    return
+  }
+
+  expect ledger.choose(attendees) == choice
+  expect ledger.plan(attendees) == ledger.plan(excused)
+}
+
 // Eight people seldom need more than two or three cars.
 test "the plans for groups of up to forty agree with the model" {
   var ledger = Ledger.new(), rng = random.new(each(0..10))
@@ -340,7 +365,7 @@ test "the plans for groups of up to forty agree with the model" {
     var attendees = List.filled_by(size, n => Attendee {
       name: "p{n}",
       role: if rng.below(2) == 0 { :able } else { Role.all[rng.below(3)] },
-      capacity: 1 + rng.below(largest),
+      capacity: rng.below(largest + 1),
       wish: if rng.below(3) == 0 { none } else { "p{rng.below(size + 1)}" },
     })
 

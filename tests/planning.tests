@@ -61,7 +61,7 @@ test "the cars come in the servers' order, and the riders in the attendees'" {
 }
 
 test "a car of any size spares all those before it, who come in the servers' order" {
-  van = Attendee { name: "Ann", capacity: Capacity.of(each(0, 5, Int.max_value())) }
+  van = Attendee { name: "Ann", capacity: each(none, 5, Int.max_value()) }
   attendees = [van, owner("Bob", 1), owner("Dee", 2), owner("Cy", 1)] + exempt("Ed")
   expect sample().plan(attendees)
     == Plan { cars: cars_of("Ann Bob Dee Cy Ed"), spared: ["Dee", "Cy", "Bob"] }
