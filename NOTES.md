@@ -13,13 +13,14 @@
 10. On an occasion with cars, a driver gains exactly one share for each rider, and each rider loses exactly one. So driving only myself never changes my standing.
 11. Once I've been renamed to a different name, no record holds my old one, and my standing is exactly the sum of what the two names stood at.
 12. Renaming someone else never changes my standing.
+13. If my capacity is 0, I'm never recommended, chosen to serve or planned to drive, and the choice and the plan are just what they'd be if I were exempt.
 
 ## Other rules that a user would notice
 - Names and ids are compared exactly, so "Ann" and "ann" are two people. There's no list of members: a person exists by being named.
 - The exempt are charged like everyone else present.
 - A volunteer doesn't replace the recommendation. A choice says both who is recommended and who serves.
 - With cars, each driver is credited with the shares of everyone in their car, their own included. Without cars, the servers share the credit equally.
-- A record says what happened. Any attendee may be recorded as serving or driving, even one who was exempt or had too little room, but someone who was away may not.
+- A record says what happened. Any attendee may be recorded as serving or driving, even one who was exempt, had no car or had too little room, but someone who was away may not.
 - An occasion's cars must seat each attendee exactly once, and nobody else. So an empty list of cars is refused, and an occasion without cars leaves them out.
 - The drivers are an occasion's servers, and needn't be listed again. If any servers are listed, they must be just the drivers, in any order. A record is read back as it was written, so servers that were left out aren't filled in.
 - An occasion needs at least one server. A burden or a payment may be zero, but not negative, and nobody can pay themselves.

@@ -119,7 +119,9 @@ fn main() {
 | `settlement(name)` | Suggests payments that bring a leaver to zero. Record them once they're made. |
 
 - An attendee's `role` is `:able` (the default), `:volunteer` or `:exempt`. Someone who's exempt isn't asked to serve, but is still charged.
-- `capacity` is how many people someone can carry, counting themselves. It must be at least 1, so make someone with no car `:exempt`. Without a capacity, they can carry any group. If the first choice can't carry everyone, the next furthest behind is added, and so on.
+- `capacity` is how many people someone can carry, counting themselves. Without a capacity, they can carry any group. If the first choice can't carry everyone, the next furthest behind is added, and so on.
+- A capacity of 0 means no car. Choosing and planning treat that person as exempt, whatever their role, so they don't count as able or as a volunteer. They still need a seat, may have a wish and are charged. They may be recorded as serving or driving, and their role and capacity read back as written.
+- A capacity can't be negative, and a saved ledger with such a one is refused whole. Check a number that someone typed with `Capacity.of(number) else …`, and refuse it there. Don't store that `none` in an `Attendee`, where it means no limit.
 - `burden` is a whole number for the whole occasion, and is 1 by default. Use any unit, such as turns, kilometers or cents, but keep to one in each ledger. Several servers share the credit equally, unless the occasion gives its `cars`.
 - A call that's refused fails with a `Problem`, which prints as a sentence, and changes nothing.
 - A `Fraction` prints as `-2/3`, and has `add`, `mul`, `compare`, `sign` and `rounded`. At 900 cents a turn, a payment is `payment.amount.mul(Fraction(900)).rounded()` cents. A half goes to the even number, unless you pass another rounding. Record the exact payments, since rounded ones may not add up to what the leaver owes or is owed.
@@ -182,7 +184,7 @@ Only `erase`, `rename`, `ids` and saving go through the whole history. Choosing 
 - No sum in this package overflows, and no index is out of range.
 
 The proofs trust the standard library and `big`, Stet's package for large numbers. They say nothing about a call that panics. Three things are checked as your program runs, and panic if they're false:
-- A capacity that you give an `Attendee` is at least 1.
+- A capacity that you give an `Attendee` isn't negative.
 - A denominator that you give `Fraction(…)` is positive.
 - Inside the package, dividing by a greatest common divisor leaves no remainder.
 

@@ -16,7 +16,7 @@ pub fn Ledger.choose(self, attendees: [Attendee]) -> Choice fails Problem {
   // The reason that's given for a refusal is true.
   claim if fails problem {
     match problem {
-      :nobody_able => attendees.all(attendee => attendee.role == :exempt)
+      :nobody_able => attendees.all(attendee => is_excused(attendee))
       :too_little_room(short_by) =>
         0 < short_by == attendees.size - room(attendees.filter(is_able), attendees.size)
       else => names_a_repeat(problem, attendees.map(attendee => attendee.name))
@@ -26,7 +26,7 @@ pub fn Ledger.choose(self, attendees: [Attendee]) -> Choice fails Problem {
   // The first recommendation is furthest behind.
   claim if succeeds {
     result.recommended.size > 0 and every attendee in attendees {
-      if attendee.role != :exempt { @earned(result.recommended[0]) <= @earned(attendee.name) }
+      if not is_excused(attendee) { @earned(result.recommended[0]) <= @earned(attendee.name) }
     }
   }
 
@@ -34,7 +34,7 @@ pub fn Ledger.choose(self, attendees: [Attendee]) -> Choice fails Problem {
   claim if succeeds {
     every name in result.recommended {
       every attendee in attendees {
-        attendee.role == :exempt
+        is_excused(attendee)
           or result.recommended.has(attendee.name)
           or @earned(name) <= @earned(attendee.name)
       }
@@ -51,18 +51,18 @@ pub fn Ledger.choose(self, attendees: [Attendee]) -> Choice fails Problem {
   // I'm never made to serve while a volunteer sits out.
   claim if succeeds {
     every attendee in attendees {
-      attendee.role != :volunteer
+      not is_volunteer(attendee)
         or result.servers.has(attendee.name)
         or every name in result.servers { has_offered(name, attendees) }
     }
   }
 
   // With no volunteers, those who serve are those whose turn it is.
-  claim if succeeds and attendees.all(attendee => attendee.role != :volunteer) {
+  claim if succeeds and attendees.all(attendee => not is_volunteer(attendee)) {
     result.servers == result.recommended
   }
 
-  // Nobody is picked who is exempt or away.
+  // Nobody is picked who is exempt, has no car or is away.
   claim if succeeds {
     are_able(result.recommended, attendees) and are_able(result.servers, attendees)
   }
@@ -169,7 +169,21 @@ fn just_enough(queue: [Attendee], group_size: Int) -> List<Text> fails Problem {
   fail :too_little_room(waiting)
 }
 
-fn is_able(attendee: Attendee) -> Bool { attendee.role != :exempt }
+fn is_able(attendee: Attendee) -> Bool {
+  claim result == not is_excused(attendee)
+
+  attendee.role != :exempt and attendee.capacity != 0
+}
+
+// Whether someone is exempt, or has no car.
+spec fn is_excused(attendee: Attendee) -> Bool {
+  attendee.role == :exempt or attendee.capacity == 0
+}
+
+// An offer doesn't count if it's from someone with no car.
+spec fn is_volunteer(attendee: Attendee) -> Bool {
+  attendee.role == :volunteer and not is_excused(attendee)
+}
 
 // Whether each of these people goes before everyone able who hasn't been picked yet.
 spec fn Ledger.are_next(
@@ -180,7 +194,7 @@ spec fn Ledger.are_next(
 ) -> Bool {
   every at, name in names {
     every attendee in attendees {
-      attendee.role == :exempt
+      is_excused(attendee)
         or names[..at + 1].has(attendee.name)
         or @goes_before(name, attendee.name, attendees, volunteers_first)
     }
@@ -194,8 +208,8 @@ spec fn Ledger.is_line(
   attendees: [Attendee],
   volunteers_first: Bool,
 ) -> Bool {
-  (every attendee in line { attendees.has(attendee) and attendee.role != :exempt })
-    and (every attendee in attendees { attendee.role == :exempt or line.has(attendee) })
+  (every attendee in line { attendees.has(attendee) and not is_excused(attendee) })
+    and (every attendee in attendees { is_excused(attendee) or line.has(attendee) })
     and every i in 0..line.size {
       every j in 0..i {
         @goes_before(line[j].name, line[i].name, attendees, volunteers_first)
@@ -218,7 +232,7 @@ spec fn Ledger.goes_before(
 }
 
 spec fn has_offered(name: Text, attendees: [Attendee]) -> Bool {
-  any attendee in attendees { attendee.name == name and attendee.role == :volunteer }
+  any attendee in attendees { attendee.name == name and is_volunteer(attendee) }
 }
 
 // Whether one attendee is further behind than another, or is level with them and listed earlier.
@@ -238,7 +252,7 @@ spec fn room(servers: [Attendee], group_size: Int) -> Int {
 
 spec fn are_able(names: [Text], attendees: [Attendee]) -> Bool {
   every name in names {
-    any attendee in attendees { attendee.name == name and attendee.role != :exempt }
+    any attendee in attendees { attendee.name == name and not is_excused(attendee) }
   }
 }
 

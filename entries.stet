@@ -9,8 +9,9 @@ import ./fraction { Fraction }
 // is charged like everyone else.
 pub type Role = able | volunteer | exempt
 
-// How many people someone can carry, counting themselves.
-pub type Capacity = Int where it >= 1
+// How many people someone can carry, counting themselves. Someone with no car has 0, and is treated
+// as exempt, whatever their role.
+pub type Capacity = Int where it >= 0
 
 // Someone with no capacity given can carry a group of any size. A wish names the one person whom
 // they'd like to ride with.

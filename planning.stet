@@ -36,7 +36,7 @@ pub fn Ledger.plan(self, attendees: [Attendee]) -> Plan fails Problem {
   // I'm never made to drive while a volunteer sits out.
   claim if succeeds {
     every attendee in attendees {
-      attendee.role != :volunteer
+      not is_volunteer(attendee)
         or drives(result.cars, attendee.name)
         or every car in result.cars { has_offered(car.driver, attendees) }
     }

@@ -6,6 +6,7 @@ import ./entries { Attendee, Car, seats_taken }
 pub fn fill_cars(drivers: [Attendee], riders: [Attendee]) -> List<Car> {
   spec group_size = drivers.size + riders.size
 
+  proved require every driver in drivers { driver.capacity != 0 }
   proved require drivers.sum(driver => driver.capacity else group_size) >= group_size
 
   claim result.size == drivers.size

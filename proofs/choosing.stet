@@ -51,7 +51,7 @@ proof fn volunteers_move_up(
 
   claim ledger.is_line(moved, attendees, true)
   claim room(moved, attendees.size) == room(queue, attendees.size)
-  claim if attendees.all(attendee => attendee.role != :volunteer) { moved == queue } by {
+  claim if attendees.all(attendee => not is_volunteer(attendee)) { moved == queue } by {
     filter_none(queue, attendee => attendee.role == :volunteer)
     filter_all(queue, attendee => attendee.role != :volunteer)
   }

@@ -11,7 +11,7 @@ proof fn found_by_name(attendees: [Attendee]) {
   }
 
   claim every attendee in attendees {
-    has_offered(attendee.name, attendees) == (attendee.role == :volunteer)
+    has_offered(attendee.name, attendees) == is_volunteer(attendee)
   }
 }
 

@@ -28,7 +28,7 @@ fn expect_to_read_back(id: Str, entry: Entry) {
 }
 
 test "an occasion reads back, whatever its server's role and room, and whatever its burden" {
-  capacity = Capacity.of(each(0, 1, 2, Int.max_value()))
+  capacity: Capacity? = each(none, 0, 1, 2, Int.max_value())
   attendees: List<Attendee> = [
     Attendee { name: "Ann", role: each(Role.all), capacity },
     Attendee { name: "Bob" },
@@ -74,8 +74,8 @@ expect refusal("[{cash},{monday.replace(`["Ann"]`, `["Cy"]`)}]")
 expect refusal("[{cash.replace("1/3", "1/0")}]")
   == `"[0].entry.amount": must be a fraction, such as 2/3`
 
-expect refusal("[{monday.replace(":4", ":0")}]")
-  == `"[0].entry.attendees[0].capacity": must be at least 1`
+expect refusal("[{monday.replace(":4", ":-1")}]")
+  == `"[0].entry.attendees[0].capacity": must be at least 0`
 
 fn saved_with_cars(cars: Str) -> Text {
   `{"id":"tue","entry":{"type":"occasion","attendees":[{"name":"Ann","role":"able"},{"name":"Bob","role":"able"},{"name":"Cy","role":"able"}],"servers":[],"burden":1,"cars":[CARS]}}`.replace(
