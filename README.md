@@ -148,13 +148,15 @@ Only `erase`, `rename`, `ids` and saving go through the whole history. Choosing 
 **Choosing**
 - The first recommendation is an able attendee who is furthest behind, and each later one is the furthest behind of those left. A tie goes to whoever is listed first.
 - The servers are picked in the same way, but with every volunteer before anyone else. Nobody is made to serve while a volunteer sits out, and with no volunteers, the servers are those recommended.
-- Neither the recommended nor the servers include anyone who is exempt or away, or anyone twice. Each list can carry the group, and couldn't without its last person.
+- Neither the recommended nor the servers include anyone who is exempt, has no car or is away, or anyone twice. Each list can carry the group, and couldn't without its last person.
 - `choose` fails only if a name is repeated, nobody is there, or those who are able can't carry the group between them.
+- If those with a capacity of 0 were exempt instead, the choice would be just the same, or would be refused too.
 
 **Planning**
 - Everyone present has exactly one seat, nobody else has any, and no car is over its capacity.
 - Unless they volunteered, nobody drives when the other cars have room for everyone, or while a volunteer sits out.
 - Each of the servers that `choose` gives either drives or is spared, and nobody else is in either list. Both keep the servers' order.
+- Nobody with a capacity of 0 drives or is spared.
 - `plan` is refused exactly when `choose` is, with the same `Problem`.
 - Recording a plan's cars with its attendees always succeeds, under a new id and with a burden that isn't negative.
 
@@ -181,6 +183,7 @@ Only `erase`, `rename`, `ids` and saving go through the whole history. Choosing 
 
 **Numbers**
 - A fraction's `add`, `mul`, `compare` and `sign` are exact, and `rounded` rounds as it's asked to.
+- `Capacity.of` keeps any number from 0 up as it is, and gives `none` for a negative one.
 - No sum in this package overflows, and no index is out of range.
 
 The proofs trust the standard library and `big`, Stet's package for large numbers. They say nothing about a call that panics. Three things are checked as your program runs, and panic if they're false:
@@ -191,6 +194,7 @@ The proofs trust the standard library and `big`, Stet's package for large number
 ## What's only tested
 - Which servers a plan spares when there's a choice, that it spares a volunteer when it may, and that wishes never change who drives.
 - Which car each rider takes, by their wish or otherwise, and that a car's riders are in the attendees' order.
+- That a capacity of 0 gives the same plan as being exempt, and the same `Problem` if the call is refused.
 - That the `Problem` names the earliest record, when several stop a rename.
 - That a ledger's JSON reads back the same, with any role, capacity, wish, cars, name or amount, and that a file with an invalid record or an unknown field is refused.
 - That a fraction is in lowest terms, which `==` on fractions relies on, and how it's written and read as text.

@@ -275,3 +275,28 @@ spec fn is_shortest_front(names: [Text], queue: [Attendee], group_size: Int) -> 
       < group_size
       <= room(queue[..names.size], group_size)
 }
+
+// If those with no car were exempt instead, the choice would be just the same.
+pub proof fn no_car_is_as_exempt(ledger: Ledger, attendees: [Attendee], exempted: [Attendee]) {
+  require exempts_those_with_no_car(attendees, exempted)
+
+  claim if ledger.choose(attendees) returns choice {
+    ledger.choose(exempted) returns same and same == choice
+  } by {
+    same_group(ledger, attendees, exempted)
+    if ledger.choose(attendees) returns choice and ledger.choose(exempted) returns other {
+      one_right_pick(ledger, choice.recommended, other.recommended, attendees, false)
+      one_right_pick(ledger, choice.servers, other.servers, attendees, true)
+    }
+  }
+
+  claim if ledger.choose(attendees) fails _ { ledger.choose(exempted) fails _ } by {
+    same_group(ledger, attendees, exempted)
+  }
+}
+
+spec fn exempts_those_with_no_car(before: [Attendee], after: [Attendee]) -> Bool {
+  after.size == before.size and every at, was in before {
+    after[at] == if was.capacity == 0 { Attendee { ..was, role: :exempt } } else { was }
+  }
+}

@@ -77,3 +77,75 @@ proof fn volunteers_move_up(
     }
   }
 }
+
+// Nothing that a choice goes by tells someone with no car from someone who's exempt.
+proof fn same_group(ledger: Ledger, attendees: [Attendee], exempted: [Attendee]) {
+  require exempts_those_with_no_car(attendees, exempted)
+
+  claim attendees.map(attendee => attendee.name) == exempted.map(attendee => attendee.name)
+  claim attendees.filter(is_able) == exempted.filter(is_able)
+  claim every name: Text {
+    place(name, attendees) == place(name, exempted)
+      and seats(name, attendees) == seats(name, exempted)
+      and has_offered(name, attendees) == has_offered(name, exempted)
+  }
+}
+
+spec fn Ledger.is_right_pick(
+  self,
+  names: [Text],
+  attendees: [Attendee],
+  volunteers_first: Bool,
+) -> Bool {
+  @are_next(names, attendees, volunteers_first)
+    and are_able(names, attendees)
+    and has_no_repeats(names)
+    and is_just_enough(names, attendees)
+}
+
+// The claims of `choose` leave room for only one answer.
+proof fn one_right_pick(
+  ledger: Ledger,
+  a: [Text],
+  b: [Text],
+  attendees: [Attendee],
+  volunteers_first: Bool,
+) {
+  require ledger.is_right_pick(a, attendees, volunteers_first),
+    ledger.is_right_pick(b, attendees, volunteers_first)
+
+  claim a == b
+
+  spec size = min(a.size, b.size)
+  same_front(ledger, a, b, attendees, volunteers_first, size)
+  front_is_too_small(a, size, attendees)
+  front_is_too_small(b, size, attendees)
+}
+
+// No shorter front of a list that's just enough can carry the group.
+proof fn front_is_too_small(names: [Text], size: Int, attendees: [Attendee]) {
+  require is_just_enough(names, attendees), 0 <= size <= names.size
+
+  claim size == names.size or names[..size].sum(name => seats(name, attendees)) < attendees.size
+
+  prove every name in names { seats(name, attendees) >= 0 }
+}
+
+proof fn same_front(
+  ledger: Ledger,
+  a: [Text],
+  b: [Text],
+  attendees: [Attendee],
+  volunteers_first: Bool,
+  size: Int,
+) {
+  require ledger.is_right_pick(a, attendees, volunteers_first),
+    ledger.is_right_pick(b, attendees, volunteers_first)
+  require 0 <= size <= min(a.size, b.size)
+
+  claim a[..size] == b[..size]
+
+  if size > 0 {
+    same_front(ledger, a, b, attendees, volunteers_first, size - 1)
+  }
+}
