@@ -1,0 +1,79 @@
+// Erases a great many records. Each run takes well under a second, and would take over a minute if
+// each erasure went through the whole history, or each call through the records that were erased.
+
+import json
+import random
+import turns { Attendee, Entry, Ledger, Occasion }
+
+data Wrong { what: Text }
+
+fn confirm(holds: Bool, what: Str) {
+  if not holds { fail Wrong { what } }
+}
+
+// Takes each step in turn, and gives up once they've taken more than a few seconds.
+fn run_quickly<E>(title: Str, steps: Size, step: fn(Int) fails E) fails E | Wrong {
+  start = Clock.monotonic()
+  for n in 0..steps {
+    step(n)
+    if Clock.monotonic() - start > 5s { fail Wrong { what: "{title}: too slow, at step {n}" } }
+  }
+
+  Console.print("{title}: {Clock.monotonic() - start}")
+}
+
+// Ann serves on the even days, and Bob on the odd ones.
+fn day(n: Int) -> Entry {
+  attendees: List<Attendee> = [Attendee { name: "Ann" }, Attendee { name: "Bob" }]
+  :occasion(Occasion { attendees, servers: [attendees[n % 2].name], burden: 2 })
+}
+
+fn ledger_of(days: [Int]) -> Ledger {
+  var ledger = Ledger.new()
+  for n in days { ledger.record("d{n}", day(n)) }
+  ledger
+}
+
+fn table_of(ledger: Ledger) -> Text {
+  ledger.standings().map(standing => "{standing.name} {standing.turns}").join(", ")
+}
+
+fn erase_odd_days(title: Str, odd: [Int]) {
+  var ledger = ledger_of(List.filled_by(100_000, n => n))
+  run_quickly(title, odd.size, at => ledger.erase("d{odd[at]}"))
+
+  even = List.filled_by(50_000, n => n * 2)
+  confirm(table_of(ledger) == "Bob -50000, Ann 50000", "only the even days count")
+  confirm(ledger.ids() == even.map(n => "d{n}"), "the others keep their order")
+  confirm(json.encode(ledger) == json.encode(ledger_of(even)), "the odd days aren't saved")
+
+  var refusal = ""
+  ledger.erase("d1") catch problem { refusal = "{problem}" }
+  confirm(refusal == "there's no record called d1", "a record can't be erased twice")
+
+  ledger.record("d1", day(1))
+  ledger.correct("d0", day(1))
+  confirm(ledger.rename("Bob", "Rob") == even.map(n => "d{n}") + ["d1"], "a reused id goes last")
+  confirm(table_of(ledger) == "Rob -49997, Ann 49997", "the later calls count")
+}
+
+fn record_and_erase() {
+  var ledger = Ledger.new()
+  ledger.record("keep", day(0))
+  run_quickly("record, erase and ask for the ids", 200_000, n => {
+    ledger.record("d{n}", day(n))
+    ledger.erase("d{n}")
+    confirm(ledger.ids() == ["keep"], "only one record is left")
+  })
+
+  confirm(table_of(ledger) == "Bob -1, Ann 1", "only that record counts")
+}
+
+fn main() {
+  var odd = List.filled_by(50_000, n => n * 2 + 1), rng = random.new(7)
+  erase_odd_days("first to last", odd)
+  erase_odd_days("last to first", odd.reversed())
+  rng.shuffle(edit odd)
+  erase_odd_days("shuffled", odd)
+  record_and_erase()
+}
