@@ -69,6 +69,35 @@ fn record_and_erase() {
   confirm(table_of(ledger) == "Bob -1, Ann 1", "only that record counts")
 }
 
+// Erases all of a long history in a drawn order, from stretches of any length, while some of the
+// ids are used again. What's left is then as quick to read and copy as if the rest had never been.
+fn erase_at_random(seed: Size) {
+  days = List.filled_by(100_000, n => n)
+  var ledger = ledger_of(days), rng = random.new(seed)
+  var stretches = days.chunks(10.pow(seed % 6)).map(stretch => {
+    if rng.below(2) == 0 { stretch.reversed() } else { copy stretch }
+  })
+
+  rng.shuffle(edit stretches)
+  queue = stretches.flat_map(stretch => stretch)
+  again = queue.filter(_ => rng.below(3) == 0)
+  reused = Set.of(again)
+  run_quickly("order {seed}", queue.size, at => {
+    ledger.erase("d{queue[at]}")
+    if reused.has(queue[at]) { ledger.record("d{queue[at]}", day(queue[at])) }
+  })
+
+  confirm(json.encode(ledger) == json.encode(ledger_of(again)), "the reused ids are in their order")
+  run_quickly("then all but one", again.size - 1, at => ledger.erase("d{again[at + 1]}"))
+
+  saved = json.encode(ledger_of(again[..1]))
+  run_quickly("then read and copy", 100_000, _ => {
+    var other = copy ledger
+    confirm(other.rename("Bob", "Rob") == ledger.ids(), "the last record is renamed")
+    confirm(json.encode(ledger) == saved, "only the last record is saved")
+  })
+}
+
 fn main() {
   var odd = List.filled_by(50_000, n => n * 2 + 1), rng = random.new(7)
   erase_odd_days("first to last", odd)
@@ -76,4 +105,5 @@ fn main() {
   rng.shuffle(edit odd)
   erase_odd_days("shuffled", odd)
   record_and_erase()
+  for seed in 0..6 { erase_at_random(seed) }
 }
