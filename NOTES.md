@@ -14,6 +14,7 @@
 11. Once I've been renamed to a different name, no record holds my old one, and my standing is exactly the sum of what the two names stood at.
 12. Renaming someone else never changes my standing.
 13. If my capacity is 0, I'm never recommended, chosen to serve or planned to drive, and the choice and the plan are just what they'd be if I were exempt.
+14. Once records have been erased, the ids, the standings and the saved text are exactly those of a ledger that never had them.
 
 ## Other rules that a user would notice
 - Names and ids are compared exactly, so "Ann" and "ann" are two people. There's no list of members: a person exists by being named.

@@ -111,7 +111,7 @@ fn main() {
 | `choose(attendees)` | Returns who is `recommended`, and the `servers` once volunteers have stepped in. It records nothing. |
 | `plan(attendees)` | Returns the `cars`, each a `driver` and `riders`, and the servers who are `spared`. It records nothing. |
 | `record(id, entry)` | Adds an `:occasion(…)` or a `:payment(…)` under a new id of your choice. |
-| `correct(id, entry)`, `erase(id)` | Replaces or removes a record, however old. |
+| `correct(id, entry)`, `erase(id)` | Replaces or removes a record, however old. The others keep their order, and an erased id that's used again goes last. |
 | `rename(wrong, right)` | Puts a name right in every record, and returns the ids of those that changed, in the order recorded. |
 | `get(id)`, `ids()` | Reads the records. |
 | `standing(name)` | Returns how far ahead someone is, or behind if it's negative. A newcomer stands at zero. |
@@ -134,7 +134,7 @@ fn main() {
 - **Each settlement goes through everyone who isn't at zero.** Settling all of 1,000 people takes a moment, and all of 100,000 takes minutes.
 - **A newcomer may be picked many days running.** While someone who seldom or never serves falls behind, the others get ahead, and a newcomer starts at zero. Settling with whoever is behind cures that.
 
-Only `erase`, `rename`, `ids` and saving go through the whole history. Choosing and recording 100,000 occasions for a group of ten takes about 0.3 seconds, and planning and recording one day for 100,000 people takes under 0.1, as does a rename in 100,000 records. There's no limit on a fraction's digits, so limit the size of any amount that a stranger sends you. A very long denominator slows every later call, even after its record is corrected or erased, until the ledger is saved and loaded again.
+Only `rename`, `ids` and saving go through the whole history each time. Now and then `erase` does, to free what the erased records took up, so that they don't pile up. Choosing and recording 100,000 occasions for a group of ten takes about 0.3 seconds, and planning and recording one day for 100,000 people takes under 0.1, as does a rename in 100,000 records, or erasing half of them in any order. There's no limit on a fraction's digits, so limit the size of any amount that a stranger sends you. A very long denominator slows every later call, even after its record is corrected or erased, until the ledger is saved and loaded again.
 
 ## What's proved
 **Standings**

@@ -14,11 +14,19 @@ import ./fraction { Fraction, ratio }
 import ./names {
   holds, involves_both, is_renaming, mentions, merged, renamed, renaming_merges, takes_part,
 }
+import ./order { Order, after_removal }
 import ./posting { effect, effect_scales, fits, parts_needed, post }
 import ./seating { fill_cars, times_listed }
 
-// The balances are a running total, so that no call has to go through the whole history.
-pub type Ledger { records: Map<Text, Entry>, balances: Balances }
+// The balances are a running total, so that no call has to go through the whole history. Erasing
+// shuffles the Map, so anything that shows the records' order has to follow `order`.
+pub type Ledger {
+  records: Map<Text, Entry>,
+  order: Order,
+  balances: Balances,
+  erased_since_tidying: Size = 0,
+}
+  claim @order.listed().size == @records.size
   claim every _, entry in @records { entry.is_valid() }
   claim is_tally(@balances, @records.values())
 
@@ -29,7 +37,7 @@ pub fn Ledger.new() -> Ledger {
   claim every id: Text { result.get(id) is none }
   claim result.ids().is_empty()
 
-  Ledger { records: Map(), balances: Balances.new() }
+  Ledger { records: Map(), order: Order.new(), balances: Balances.new() }
 }
 
 // Adds a record under an id of the caller's choice, such as its date. An id can't be used twice,
@@ -62,6 +70,7 @@ pub fn Ledger.record(edit self, id: Str, take entry: Entry) fails Problem {
   make_fit(edit @balances, entry, proof_only(@records.values()))
   post(edit @balances, entry, times: 1)
   @records[id] = entry
+  @order.push()
 }
 
 // Replaces a record, however old. Later records stay as they are, since they say what happened.
@@ -87,8 +96,7 @@ pub fn Ledger.correct(edit self, id: Str, take entry: Entry) fails Problem {
   @records[id] = entry
 }
 
-// Removes a record of something that never happened. This takes time in proportion to the number
-// of records, since it keeps their order.
+// Removes a record of something that never happened. The others keep their order.
 pub fn Ledger.erase(edit self, id: Str) fails Problem {
   claim succeeds == ((old self).get(id) is not none)
   claim if fails problem { problem == :no_such_record(id) }
@@ -96,19 +104,19 @@ pub fn Ledger.erase(edit self, id: Str) fails Problem {
   claim every other: Text { other == id or @get(other) == (old self).get(other) }
   claim if succeeds { @ids() == (old self).ids().filter(other => other != id) }
 
-  mistake = @records.get(id) else fail :no_such_record(id)
-  post(edit @balances, mistake, times: -1)
-  spec before = @records
-  @records.retain((other, _) => other != id)
-  prove every name: Text {
-    total_effect(@records.values(), name, @scale())
-      == total_effect(before.values(), name, @scale()) - effect(before[id], name, @scale())
-  } by {
-    total_without(before, @records, id, name, @scale())
-  }
+  position = @records.position(id) else fail :no_such_record(id)
+  post(edit @balances, @records.value_at(position), times: -1)
+  @records.swap_remove(id)
+  @order.swap_remove(position)
 
-  proof ids_without(before.entry_list(), id)
-  prove every entry in @records.values() { fits(entry, @scale()) }
+  // Tidying goes through all that's left, so it waits until as much has been erased.
+  if @erased_since_tidying < @records.size { @erased_since_tidying += 1 } else { @tidy() }
+}
+
+// Frees what only the erased records needed.
+fn Ledger.tidy(edit self) {
+  @records.shrink_to_fit()
+  @erased_since_tidying = 0
 }
 
 // Returns the ids in the order that they were recorded. A corrected record keeps its place.
@@ -116,7 +124,7 @@ pub fn Ledger.ids(self) -> List<Text> {
   claim has_no_repeats(result)
   claim every id: Text { result.has(id) == (@get(id) is not none) }
 
-  @records.keys()
+  @order.positions().map(at => @records.key_at(at))
 }
 
 pub fn Ledger.get(self, id: Str) -> Entry? { @records.get(id) }
@@ -220,27 +228,6 @@ proof fn history_scales(history: [Entry], scale: Int, factor: Int) {
       entry => effect(entry, name, scale * factor),
     )
   }
-}
-
-proof fn total_without(
-  before: Map<Text, Entry>,
-  after: Map<Text, Entry>,
-  id: Text,
-  name: Text,
-  scale: Int,
-) {
-  require before.has(id),
-    identical(after.entry_list(), before.entry_list().filter(record => record.key != id))
-
-  claim total_effect(after.values(), name, scale)
-    == total_effect(before.values(), name, scale) - effect(before[id], name, scale)
-}
-
-proof fn ids_without(records: [MapEntry<Text, Entry>], id: Text) {
-  claim records.filter(record => record.key != id).map(record => record.key)
-    == records.map(record => record.key).filter(other => other != id)
-
-  if records.size > 0 { ids_without(records[..records.size - 1], id) }
 }
 
 // However two ledgers came by their records, and in whatever order, the same records give the same

@@ -48,9 +48,10 @@ pub fn Ledger.rename(edit self, wrong: Str, right: Str) -> List<Text> fails Prob
   ids = @ids_holding(wrong)
   if ids.is_empty() { fail :no_such_name(wrong) }
   if wrong == right { return [] }
-  for id, entry in @records {
+  for at in @order.positions() {
+    entry = @records.value_at(at)
     if takes_part(entry, wrong) and takes_part(entry, right) {
-      fail :would_be_listed_twice(right, id)
+      fail :would_be_listed_twice(right, @records.key_at(at))
     }
   }
 
@@ -66,8 +67,8 @@ fn Ledger.ids_holding(self, name: Str) -> List<Text> {
   claim result.is_empty() == every _, entry in @records { not mentions(entry, name) }
 
   var ids = List<Text>()
-  for id, entry in @records {
-    if holds(entry, name) { ids.push(id) }
+  for at in @order.positions() {
+    if holds(@records.value_at(at), name) { ids.push(@records.key_at(at)) }
   }
 
   ids
@@ -85,5 +86,5 @@ fn rename_in(edit records: Map<Text, Entry>, wrong: Str, right: Str) {
 }
 
 spec fn Ledger.ids_mentioning(self, name: Text) -> [Text] {
-  @records.entry_list().filter(record => mentions(record.value, name)).map(record => record.key)
+  @ids().filter(id => @get(id) is some(entry) and mentions(entry, name))
 }

@@ -25,7 +25,8 @@ pub Ledger is StandIn {
     claim @has_just(result)
 
     // allow(slow-guard): checking an entry takes no longer than writing it.
-    @records.map((id, entry) => SavedRecord { id, entry })
+    @order.positions()
+      .map(at => SavedRecord { id: @records.key_at(at), entry: @records.value_at(at) })
   }
 
   fn from_stand_in(take records: List<SavedRecord>) -> Ledger? {
