@@ -124,7 +124,13 @@ pub fn Ledger.ids(self) -> List<Text> {
   claim has_no_repeats(result)
   claim every id: Text { result.has(id) == (@get(id) is not none) }
 
-  @order.positions().map(at => @records.key_at(at))
+  positions = @order.positions()
+  ids: List<Text> = positions.map(at => @records.key_at(at))
+  prove every id: Text {
+    if @records.position(id) is some(at) { positions.has(at) and ids.has(id) }
+  }
+
+  ids
 }
 
 pub fn Ledger.get(self, id: Str) -> Entry? { @records.get(id) }

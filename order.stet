@@ -44,9 +44,11 @@ pub fn Order.swap_remove(edit self, position: Int) {
 
   claim @listed() == after_removal((old self).listed(), position, (old self).listed().size - 1)
 
+  spec before = @slots
   @slots[@slot_of[@slot_of.size - 1]] = position
   @slots[@slot_of[position]] = none
   _ = @slot_of.swap_remove(position)
+  proof slots_after_removal(before, @slots, position, @slot_of.size)
 
   // This goes through every slot, but only after half of them have been emptied.
   if @slots.size > 2 * @slot_of.size { close_gaps(edit @slots, edit @slot_of) }
@@ -58,6 +60,7 @@ fn close_gaps(edit slots: List<Int?>, edit slot_of: List<Int>) {
   claim are_linked(slots, slot_of) and slot_of.size == old slot_of.size
   claim filled(slots) == filled(old slots) and slots.size == filled(slots).size
 
+  proof without_gaps(slots)
   slots.retain(slot => slot is not none)
   for at, slot in slots {
     if slot is some(position) { slot_of[position] = at }
@@ -67,7 +70,13 @@ fn close_gaps(edit slots: List<Int?>, edit slot_of: List<Int>) {
   slot_of.shrink_to_fit()
 }
 
-pub spec fn Order.listed(self) -> [Int] { filled(@slots) }
+// Each position comes once.
+pub spec fn Order.listed(self) -> [Int] {
+  claim result.all_distinct(position => position) by { none_twice(@slots) }
+  claim every position: Int { result.has(position) == (0 <= position < result.size) }
+
+  filled(@slots)
+}
 
 // The other positions in the same order, with the last entry now where the removed one was.
 pub spec fn after_removal(positions: [Int], removed: Int, last: Int) -> [Int] {
@@ -84,4 +93,39 @@ spec fn are_linked(slots: [Int?], slot_of: [Int]) -> Bool {
     and every at, slot in slots {
       if slot is some(position) { 0 <= position < slot_of.size and slot_of[position] == at }
     }
+}
+
+proof fn none_twice(slots: [Int?]) {
+  require every i in 0..slots.size {
+    every j in 0..i { slots[i] is none or slots[i] != slots[j] }
+  }
+
+  claim filled(slots).all_distinct(position => position)
+
+  if slots.size > 0 { none_twice(slots[..slots.size - 1]) }
+}
+
+proof fn without_gaps(slots: [Int?]) {
+  claim filled(slots.filter(slot => slot is not none)) == filled(slots)
+
+  if slots.size > 0 { without_gaps(slots[..slots.size - 1]) }
+}
+
+proof fn slots_after_removal(before: [Int?], after: [Int?], removed: Int, last: Int) {
+  require after.size == before.size
+  require every at, slot in before {
+    if slot == removed {
+      after[at] is none
+    } else if slot == last {
+      after[at] == removed
+    } else {
+      after[at] == slot
+    }
+  }
+
+  claim filled(after) == after_removal(filled(before), removed, last)
+
+  if before.size > 0 {
+    slots_after_removal(before[..before.size - 1], after[..after.size - 1], removed, last)
+  }
 }

@@ -66,8 +66,11 @@ fn Ledger.ids_holding(self, name: Str) -> List<Text> {
   claim result == @ids_mentioning(name)
   claim result.is_empty() == every _, entry in @records { not mentions(entry, name) }
 
+  spec all = @ids()
   var ids = List<Text>()
-  for at in @order.positions() {
+  for done, at in @order.positions() {
+    invariant ids == all[..done].filter(id => @get(id) is some(entry) and mentions(entry, name))
+
     if holds(@records.value_at(at), name) { ids.push(@records.key_at(at)) }
   }
 
