@@ -168,7 +168,8 @@ Only `rename`, `ids` and saving go through the whole history each time. Now and 
 **Records**
 - `record`, `correct` and `erase` leave every other record alone, and change nothing if they fail. `record` refuses an id that's in use.
 - An occasion with cars is only accepted if they seat each attendee once and nobody else, and any servers that it lists are just its drivers.
-- `ids` lists each record once, in the order recorded, and a corrected record keeps its place.
+- `ids` lists each record once, in the order recorded, and a corrected record keeps its place. Erasing keeps the others' order, and an id that's used again goes last.
+- Erasing a record, however many came after it, leaves the same ids, records and standings as if it had never been recorded.
 - Saving and loading keeps every record, in order, as long as the JSON is written and read correctly. That part is only tested.
 
 **Renaming**
@@ -196,6 +197,7 @@ The proofs trust the standard library and `big`, Stet's package for large number
 - Which car each rider takes, by their wish or otherwise, and that a car's riders are in the attendees' order.
 - That a capacity of 0 gives the same plan as being exempt, and the same `Problem` if the call is refused.
 - That the `Problem` names the earliest record, when several stop a rename.
+- That a ledger saves as the same text as one that never had its erased records, that erasing is quick, and that erased records don't pile up.
 - That a ledger's JSON reads back the same, with any role, capacity, wish, cars, name or amount, and that a file with an invalid record or an unknown field is refused.
 - That a fraction is in lowest terms, which `==` on fractions relies on, and how it's written and read as text.
 - The sentence that a `Problem` prints.

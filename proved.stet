@@ -127,6 +127,48 @@ pub fn correct_later(
   mended.compare(right)
 }
 
+// Starting from any ledger, one copy records a mistake and erases it after any number of later
+// records, while another never has it. Returns both, in that order.
+pub fn erase_later(
+  start: Ledger,
+  id: Text,
+  mistake: Entry,
+  later: [(Text, Entry)],
+) -> (Ledger, Ledger) {
+  claim if succeeds {
+    result.0.ids() == result.1.ids()
+      and every other: Text { result.0.get(other) == result.1.get(other) }
+  }
+
+  // The products put both standings over one denominator.
+  claim if succeeds {
+    every name: Text {
+      result.0.earned(name) * result.1.scale() == result.1.earned(name) * result.0.scale()
+    }
+  }
+
+  var erased = copy start, spotless = copy start
+  erased.record(id, mistake)
+  proof filter_all(start.ids(), other => other != id)
+  for (later_id, entry) in later {
+    invariant erased.get(id) is not none and spotless.get(id) is none
+    invariant erased.ids().filter(other => other != id) == spotless.ids()
+    invariant every other: Text { other == id or erased.get(other) == spotless.get(other) }
+
+    erased.record(later_id, entry)
+    spotless.record(later_id, entry)
+  }
+
+  erased.erase(id)
+  prove every name: Text {
+    erased.earned(name) * spotless.scale() == spotless.earned(name) * erased.scale()
+  } by {
+    standings_follow_from_records(erased, spotless, name)
+  }
+
+  (erased, spotless)
+}
+
 // Records the settlement that's suggested for a leaver, under any new ids, and returns where the
 // leaver then stands.
 pub fn leave(edit ledger: Ledger, leaver: Text, ids: [Text]) -> Fraction {

@@ -20,6 +20,12 @@ test "a record can be corrected after a later one" {
     == 0
 }
 
+test "a record can be erased after a later one" {
+  later: List<(Text, Entry)> = [("wed", trip("Bob Cy", "Cy"))]
+  (erased, spotless) = erase_later(monday(), "tue", trip("Ann Cy", "Cy"), later)
+  expect erased.ids() == ["mon", "wed"] and erased.standings() == spotless.standings()
+}
+
 test "a plan can be recorded, and so can cars that are written by hand" {
   attendees: List<Attendee> = [Attendee { name: "Ann" }, Attendee { name: "Bob" }]
   var ledger = monday()
