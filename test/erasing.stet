@@ -3,7 +3,7 @@
 
 import json
 import random
-import turns { Attendee, Entry, Ledger, Occasion }
+import turns { Attendee, Entry, Fraction, Ledger, Occasion, Payment }
 
 data Wrong { what: Text }
 
@@ -57,11 +57,16 @@ fn erase_odd_days(title: Str, odd: [Int]) {
   confirm(table_of(ledger) == "Rob -49997, Ann 49997", "the later calls count")
 }
 
-fn record_and_erase() {
+// No two of these have the same denominator.
+fn odd_payment(n: Int) -> Entry {
+  :payment(Payment { payer: "Bob", payee: "Ann", amount: Fraction(1, 1_000_000_000 + n) })
+}
+
+fn record_and_erase(title: Str, mistake: fn(Int) -> Entry) {
   var ledger = Ledger.new()
   ledger.record("keep", day(0))
-  run_quickly("record, erase and ask for the ids", 200_000, n => {
-    ledger.record("d{n}", day(n))
+  run_quickly(title, 200_000, n => {
+    ledger.record("d{n}", mistake(n))
     ledger.erase("d{n}")
     confirm(ledger.ids() == ["keep"], "only one record is left")
   })
@@ -104,6 +109,7 @@ fn main() {
   erase_odd_days("last to first", odd.reversed())
   rng.shuffle(edit odd)
   erase_odd_days("shuffled", odd)
-  record_and_erase()
+  record_and_erase("one occasion after another", day)
+  record_and_erase("one payment after another", odd_payment)
   for seed in 0..6 { erase_at_random(seed) }
 }
