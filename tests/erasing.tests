@@ -15,10 +15,11 @@ fn memory_of(ledger: Ledger) -> Int {
 }
 
 fn any_entry(edit rng: random.Rng) -> Entry {
-  match rng.below(3) {
+  match rng.below(4) {
     0 => occasion("Ann Bob Cy", "Ann", burden: rng.below(9))
     1 => occasion("Bob Guest{rng.below(1_000)}", "Bob")
-    else => payment("Cy", "Ann", Fraction(1, 1 + rng.below(9)))
+    2 => payment("Cy", "Ann", Fraction(1, 1 + rng.below(9)))
+    else => payment("Bob", "Cy", Fraction(rng.below(9), 1 + rng.below(Int.max_value())))
   }
 }
 
