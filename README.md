@@ -134,7 +134,7 @@ fn main() {
 - **Each settlement goes through everyone who isn't at zero.** Settling all of 1,000 people takes a moment, and all of 100,000 takes minutes.
 - **A newcomer may be picked many days running.** While someone who seldom or never serves falls behind, the others get ahead, and a newcomer starts at zero. Settling with whoever is behind cures that.
 
-Only `rename`, `ids` and saving go through the whole history each time. Now and then `erase` does, to free what the erased records took up, so that they don't pile up. Choosing and recording 100,000 occasions for a group of ten takes about 0.3 seconds, and planning and recording one day for 100,000 people takes under 0.1, as does a rename in 100,000 records, or erasing half of them in any order. There's no limit on a fraction's digits, so limit the size of any amount that a stranger sends you. A very long denominator slows every later call, even after its record is corrected or erased, until the ledger is saved and loaded again.
+Only `rename`, `ids` and saving go through the whole history each time. `erase` does so to tidy up, once more records have been erased than the ledger has records and standings left, so erased records don't pile up. Choosing and recording 100,000 occasions for a group of ten takes about 0.3 seconds, and planning and recording one day for 100,000 people takes under 0.1, as does a rename in 100,000 records, or erasing half of them in any order. There's no limit on a fraction's digits, so limit the size of any amount that a stranger sends you. A very long denominator slows every later call, even after its record is corrected or erased, until `erase` next tidies up or the ledger is saved and loaded again.
 
 ## What's proved
 **Standings**
@@ -190,7 +190,7 @@ Only `rename`, `ids` and saving go through the whole history each time. Now and 
 The proofs trust the standard library and `big`, Stet's package for large numbers. They say nothing about a call that panics. Three things are checked as your program runs, and panic if they're false:
 - A capacity that you give an `Attendee` isn't negative.
 - A denominator that you give `Fraction(…)` is positive.
-- Inside the package, dividing by a greatest common divisor leaves no remainder.
+- Inside the package, a division that has to be exact, such as by a greatest common divisor, leaves no remainder.
 
 ## What's only tested
 - Which servers a plan spares when there's a choice, that it spares a volunteer when it may, and that wishes never change who drives.

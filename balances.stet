@@ -19,6 +19,9 @@ pub fn Balances.new() -> Balances {
   Balances { scale: Integer.from_int(1), parts: Map() }
 }
 
+// Returns how many people aren't even.
+pub fn Balances.size(self) -> Size { @parts.size }
+
 // Returns a person's balance in parts, which is zero for a stranger.
 pub fn Balances.get(self, name: Str) -> Integer {
   claim result.value() == @of(name)
@@ -83,6 +86,23 @@ pub fn Balances.refine(edit self, ways: Integer) {
   @scale = finer
 }
 
+// Cuts a turn into this many parts instead, and frees any spare room. Each balance has to come to a
+// whole number of them, and doesn't change in value.
+pub fn Balances.recut(edit self, scale: Integer) {
+  proved require scale.value() > 0
+
+  claim @scale == scale
+  claim every name: Text {
+    @of(name) * (old self).scale.value() == (old self).of(name) * scale.value()
+  }
+
+  @parts.shrink_to_fit()
+  if scale == @scale { return }
+  multiply_each(edit @parts, scale)
+  divide_each(edit @parts, @scale)
+  @scale = scale
+}
+
 // Takes `charge` parts from each of one group, and gives `credit` parts to each of another.
 pub fn Balances.transfer(
   edit self,
@@ -115,6 +135,17 @@ fn multiply_each(edit parts: Map<Text, Integer>, factor: Integer) {
   for _, edit balance in parts { balance = balance.mul(factor) }
 
   proof scaled_total(parts.values(), (old parts).values(), factor.value())
+}
+
+fn divide_each(edit parts: Map<Text, Integer>, divisor: Integer) {
+  claim total(parts) * divisor.value() == total(old parts)
+  claim every name: Text {
+    balance_in(parts, name) * divisor.value() == balance_in(old parts, name)
+  }
+
+  for _, edit balance in parts { balance = divide_exactly(balance, divisor) }
+
+  proof scaled_total((old parts).values(), parts.values(), divisor.value())
 }
 
 fn add_to_each(edit parts: Map<Text, Integer>, names: [Text], amount: Integer) {

@@ -16,6 +16,16 @@ test "the parts are no finer than they have to be" {
   expect balances.scale == whole(12)
 }
 
+test "cutting a turn into other parts changes nobody's balance" {
+  var balances = Balances.new()
+  balances.refine(whole(12))
+  balances.transfer(["Ann", "Bob"], whole(3), ["Ann"], whole(6))
+  scale = whole(each(4, 8, 12, 20))
+  balances.recut(scale)
+  expect balances.scale == scale
+  expect balances.turns("Ann") == Fraction(1, 4) and balances.turns("Bob") == Fraction(-1, 4)
+}
+
 test "someone who is even again takes up no room" {
   var balances = Balances.new()
   balances.transfer(["Guest", "Bob"], whole(1), ["Ann"], whole(2))

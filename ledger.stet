@@ -110,11 +110,20 @@ pub fn Ledger.erase(edit self, id: Str) fails Problem {
   @order.swap_remove(position)
 
   // Tidying goes through all that's left, so it waits until as much has been erased.
-  if @erased_since_tidying < @records.size { @erased_since_tidying += 1 } else { @tidy() }
+  if @erased_since_tidying < @records.size + @balances.size() {
+    @erased_since_tidying += 1
+  } else {
+    @tidy()
+  }
 }
 
-// Frees what only the erased records needed.
+// Frees what only the erased records needed: their room, and the finer parts that they called for.
 fn Ledger.tidy(edit self) {
+  claim identical(@records.entry_list(), (old @records).entry_list())
+    and identical(@order, old @order)
+
+  scale = scale_for(@records)
+  retally(edit @balances, scale, proof_only(@records.values()))
   @records.shrink_to_fit()
   @erased_since_tidying = 0
 }
@@ -193,6 +202,42 @@ fn make_fit(edit balances: Balances, entry: Entry, history: ProofOnly<List<Entry
   proof history_scales(history, coarse, fine / coarse)
 }
 
+// Moves the balances to another scale that their history fits.
+fn retally(edit balances: Balances, scale: Integer, history: ProofOnly<List<Entry>>) {
+  proved require is_tally(balances, history)
+  proved require scale.value() > 0, every entry in history { fits(entry, scale.value()) }
+
+  claim is_tally(balances, history)
+
+  spec was = balances.scale.value()
+  balances.recut(scale)
+  prove every name: Text {
+    balances.of(name) == total_effect(history, name, scale.value())
+  } by {
+    same_value(history, name, was, scale.value())
+  }
+}
+
+// Returns how many parts a turn would be cut into, had these been the only records.
+fn scale_for(records: Map<Text, Entry>) -> Integer {
+  proved require every _, entry in records { entry.is_valid() }
+
+  claim result.value() > 0 and every entry in records.values() { fits(entry, result.value()) }
+
+  var blank = Balances.new()
+  for at in 0..records.size {
+    invariant every entry in records.values()[..at] { fits(entry, blank.scale.value()) }
+
+    spec coarse = blank.scale.value()
+    needed = parts_needed(records.value_at(at))
+    blank.refine(needed)
+    proof history_scales(records.values()[..at], coarse, blank.scale.value() / coarse)
+    proof effect_scales(records.value_at(at), needed.value(), blank.scale.value() / needed.value())
+  }
+
+  blank.scale
+}
+
 // How many parts a turn is cut into.
 pub spec fn Ledger.scale(self) -> Int { @balances.scale.value() }
 
@@ -236,6 +281,16 @@ proof fn history_scales(history: [Entry], scale: Int, factor: Int) {
   }
 }
 
+// A history adds up to the same fraction of a turn at any two scales that it fits.
+proof fn same_value(history: [Entry], name: Text, scale: Int, other: Int) {
+  require scale > 0, other > 0, every entry in history { fits(entry, scale) and fits(entry, other) }
+
+  claim total_effect(history, name, scale) * other == total_effect(history, name, other) * scale
+
+  history_scales(history, scale, other)
+  history_scales(history, other, scale)
+}
+
 // However two ledgers came by their records, and in whatever order, the same records give the same
 // standings.
 pub proof fn standings_follow_from_records(a: Ledger, b: Ledger, name: Text) {
@@ -244,11 +299,6 @@ pub proof fn standings_follow_from_records(a: Ledger, b: Ledger, name: Text) {
   claim a.earned(name) * b.scale() == b.earned(name) * a.scale()
 
   permutation_of_equal_maps(a.records, b.records)
-  history_scales(a.records.values(), a.scale(), b.scale())
-  history_scales(b.records.values(), b.scale(), a.scale())
-  permutation_sum(
-    a.records.values(),
-    b.records.values(),
-    entry => effect(entry, name, a.scale() * b.scale()),
-  )
+  permutation_sum(a.records.values(), b.records.values(), entry => effect(entry, name, a.scale()))
+  same_value(b.records.values(), name, a.scale(), b.scale())
 }
