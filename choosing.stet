@@ -160,6 +160,7 @@ fn just_enough(queue: [Attendee], group_size: Int) -> List<Text> fails Problem {
 
   var waiting = group_size
   for at, attendee in queue {
+    // Those still waiting are the group, less the room in the cars so far.
     invariant waiting > 0 and waiting == group_size - room(queue[..at], group_size)
 
     waiting -= attendee.capacity else group_size

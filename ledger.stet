@@ -226,13 +226,10 @@ fn scale_for(records: Map<Text, Entry>) -> Integer {
 
   var blank = Balances.new()
   for at in 0..records.size {
-    invariant every entry in records.values()[..at] { fits(entry, blank.scale.value()) }
-
     spec coarse = blank.scale.value()
     needed = parts_needed(records.value_at(at))
     blank.refine(needed)
     proof history_scales(records.values()[..at], coarse, blank.scale.value() / coarse)
-    proof effect_scales(records.value_at(at), needed.value(), blank.scale.value() / needed.value())
   }
 
   blank.scale

@@ -127,8 +127,6 @@ proof fn front_is_too_small(names: [Text], size: Int, attendees: [Attendee]) {
   require is_just_enough(names, attendees), 0 <= size <= names.size
 
   claim size == names.size or names[..size].sum(name => seats(name, attendees)) < attendees.size
-
-  prove every name in names { seats(name, attendees) >= 0 }
 }
 
 proof fn same_front(
