@@ -14,7 +14,7 @@ import ./fraction { Fraction, ratio }
 import ./names {
   holds, involves_both, is_renaming, mentions, merged, renamed, renaming_merges, takes_part,
 }
-import ./order { Order, after_removal }
+import ./order { Order }
 import ./posting { effect, effect_scales, fits, parts_needed, post }
 import ./seating { fill_cars, times_listed }
 

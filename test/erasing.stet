@@ -74,6 +74,22 @@ fn record_and_erase(title: Str, mistake: fn(Int) -> Entry) {
   confirm(table_of(ledger) == "Bob -1, Ann 1", "only that record counts")
 }
 
+// Each mistake has the balances cut finer, which goes through everyone. So it would take billions
+// of steps if each erasure undid that.
+fn erase_beside_a_crowd() {
+  crowd = List.filled_by(100_000, n => Attendee { name: "p{n}" })
+  var ledger = Ledger.new()
+  ledger.record("keep", :occasion(Occasion { attendees: crowd, servers: ["p0"] }))
+  standings = ledger.standings()
+  run_quickly("beside a crowd", 250_000, n => {
+    ledger.record("d{n}", :occasion(Occasion { attendees: crowd[..3], servers: ["p1"] }))
+    ledger.erase("d{n}")
+    confirm(ledger.ids() == ["keep"], "only the crowd's record is left")
+  })
+
+  confirm(ledger.standings() == standings, "the crowd stands as it did")
+}
+
 // Erases all of a long history in a drawn order, from stretches of any length, while some of the
 // ids are used again. What's left is then as quick to read and copy as if the rest had never been.
 fn erase_at_random(seed: Size) {
@@ -111,5 +127,6 @@ fn main() {
   erase_odd_days("shuffled", odd)
   record_and_erase("one occasion after another", day)
   record_and_erase("one payment after another", odd_payment)
+  erase_beside_a_crowd()
   for seed in 0..6 { erase_at_random(seed) }
 }

@@ -134,3 +134,14 @@ test "a rename is refused whole, until no record has both names taking part" {
   expect ledger.rename("Anne", "Ann") == ["mon", "wed"]
   expect table_of(ledger) == "Cy -1/3, Ann 1/6, Bob 1/6"
 }
+
+test "a rename goes by the order recorded, whichever record has been erased" {
+  var ledger = Ledger.new()
+  days: List<Text> = ["mon", "tue", "wed", "thu"]
+  for day in days { ledger.record(day, occasion("Anne Bob", "Bob")) }
+  mistake = each(days)
+  ledger.erase(mistake)
+  left = days.filter(day => day != mistake)
+  expect refusal(ledger, "Anne", "Bob") == :would_be_listed_twice("Bob", left[0])
+  expect ledger.rename("Anne", "Ann") == left
+}
