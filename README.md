@@ -74,7 +74,7 @@ fn main() {
 - **Who drives.** The plan goes through the chosen servers from last to first, and spares each one if the others have room for everyone. A volunteer is spared only if all of the servers are volunteers.
 - **Who rides with whom.** Each `wish` that names a driver with a free seat is granted, in the order listed, and any other is ignored. Each remaining rider takes the car with the fewest people that has a free seat, and a tie goes to the earlier server.
 - **The credit.** Each driver gets the shares of everyone in their car, their own included, so driving alone earns nothing.
-- **If the day went differently,** write the cars by hand, as in `Car { driver: "Ann", riders: ["Bob"] }`, or correct the record later. Every attendee needs exactly one seat, and nobody else may have one. An overfull car or an exempt driver is accepted.
+- **If the day went differently,** write the cars by hand, as in `Car { driver: "Ann", riders: ["Bob"] }`, or correct the record later. Every attendee needs exactly one seat, and nobody else may have one. An overfull car is accepted, and so is a driver who is exempt or has a capacity of 0.
 - **The drivers are the servers,** so you can leave out `servers`, which then reads back empty. If you list any, they must be just the drivers, in any order. For an occasion without cars, leave out `cars` or make it `none`, since an empty list seats nobody and is refused.
 
 Someone with a small car may often be spared, and so fall behind. A settlement makes that up: `ledger.settlement(name)` works for someone who stays as well as for a leaver.
@@ -121,12 +121,12 @@ fn main() {
 - An attendee's `role` is `:able` (the default), `:volunteer` or `:exempt`. Someone who's exempt isn't asked to serve, but is still charged.
 - `capacity` is how many people someone can carry, counting themselves. Without a capacity, they can carry any group. If the first choice can't carry everyone, the next furthest behind is added, and so on.
 - A capacity of 0 means no car. Choosing and planning treat that person as exempt, whatever their role, so they don't count as able or as a volunteer. They still need a seat, may have a wish and are charged. They may be recorded as serving or driving, and their role and capacity read back as written.
-- A capacity can't be negative, and a saved ledger with such a one is refused whole. Check a number that someone typed with `Capacity.of(number) else …`, and refuse it there. Don't store that `none` in an `Attendee`, where it means no limit.
+- A capacity can't be negative, and a saved ledger with a negative one is refused whole. Check a number that someone typed with `Capacity.of(number) else …`, and refuse it there. Don't store that `none` in an `Attendee`, where it means no limit.
 - `burden` is a whole number for the whole occasion, and is 1 by default. Use any unit, such as turns, kilometers or cents, but keep to one in each ledger. Several servers share the credit equally, unless the occasion gives its `cars`.
 - A call that's refused fails with a `Problem`, which prints as a sentence, and changes nothing.
 - A `Fraction` prints as `-2/3`, and has `add`, `mul`, `compare`, `sign` and `rounded`. At 900 cents a turn, a payment is `payment.amount.mul(Fraction(900)).rounded()` cents. A half goes to the even number, unless you pass another rounding. Record the exact payments, since rounded ones may not add up to what the leaver owes or is owed.
 - To save a ledger, use `json.encode(ledger)` and `json.decode_saved<Ledger>(text)`. Don't use plain `json.decode`, which skips a field that it doesn't know, and so reads a misspelled `burden` as 1. The package itself uses no files, clock or network.
-- A ledger that an earlier version saved, even before there were cars and wishes, loads with the same standings. If stet reports `old-bytes` when you upgrade, run `stet accept src/main.stet ledger.Ledger:same ledger.SavedRecord:same`.
+- A ledger that an earlier version saved, even before there were cars and wishes, loads with the same standings. If stet reports `old-bytes` when you upgrade, run `stet accept src/main.stet entries.Entry:same ledger.Ledger:same ledger.SavedRecord:same`. An earlier version refuses a ledger that has a capacity of 0.
 
 ## Limits
 - **A rename can't join two names that share a record,** as attendees or as payer and payee. It's refused whole, so put a name right before you settle between its two spellings.
