@@ -30,6 +30,11 @@ pub fn table_of(ledger: Ledger) -> Text {
   ledger.standings().map(standing => "{standing.name} {standing.turns}").join(", ")
 }
 
+pub fn suggestion(ledger: Ledger, leaver: Str) -> Text {
+  payments = ledger.settlement(leaver)
+  payments.map(payment => "{payment.payer} pays {payment.payee} {payment.amount}").join(", ")
+}
+
 // From the furthest behind, these stand in the order Dee, Cy, Bob, Ann.
 pub fn sample() -> Ledger {
   var ledger = Ledger.new()

@@ -1,10 +1,5 @@
 import turns { Fraction, Ledger }
-import ./helpers { occasion, sample, table_of }
-
-fn suggestion(ledger: Ledger, leaver: Str) -> Text {
-  payments = ledger.settlement(leaver)
-  payments.map(payment => "{payment.payer} pays {payment.payee} {payment.amount}").join(", ")
-}
+import ./helpers { occasion, sample, suggestion, table_of }
 
 expect table_of(sample()) == "Dee -13/12, Cy -1/12, Bob 5/12, Ann 3/4"
 
