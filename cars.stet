@@ -12,7 +12,7 @@ fn check_seats(cars: [Car], present: [Text]) fails Problem {
 
   attending = Set.of(present)
   people = cars.flat_map(car => [car.driver] + car.riders)
-  prove every name: Text { people.count_of(name) == seats_taken(cars, name) } by {
+  prove every name: Text { people.count_of(name) == times_seated(cars, name) } by {
     seats_add_up(cars, name)
   }
 
@@ -21,7 +21,7 @@ fn check_seats(cars: [Car], present: [Text]) fails Problem {
     invariant every other: Text { people[..at].count_of(other) == Int(seated.has(other)) }
     invariant every other in seated { present.has(other) }
 
-    prove seats_taken(cars, name) > people[..at].count_of(name)
+    prove times_seated(cars, name) > people[..at].count_of(name)
     if not attending.has(name) { fail :absent_in_car(name) }
     if seated.has(name) { fail :two_seats(name) }
     seated.add(name)
@@ -49,13 +49,13 @@ fn check_drivers(cars: [Car], servers: [Text]) fails Problem {
 }
 
 // How many seats a person has, whether as a driver or as a rider.
-pub spec fn seats_taken(cars: [Car], name: Text) -> Int {
+pub spec fn times_seated(cars: [Car], name: Text) -> Int {
   cars.sum(car => Int(car.driver == name) + car.riders.count_of(name))
 }
 
 // Whether each of these people has exactly one seat, and nobody else has any.
 pub spec fn seats_just(cars: [Car], present: [Text]) -> Bool {
-  every name: Text { seats_taken(cars, name) == Int(present.has(name)) }
+  every name: Text { times_seated(cars, name) == Int(present.has(name)) }
 }
 
 pub spec fn drives(cars: [Car], name: Text) -> Bool {
@@ -68,9 +68,9 @@ spec fn are_driven_by(cars: [Car], servers: [Text]) -> Bool {
 
 spec fn is_seating_problem(problem: Problem, cars: [Car], present: [Text]) -> Bool {
   match problem {
-    :no_seat(name) => present.has(name) and seats_taken(cars, name) == 0
-    :two_seats(name) => seats_taken(cars, name) >= 2
-    :absent_in_car(name) => seats_taken(cars, name) > 0 and not present.has(name)
+    :no_seat(name) => present.has(name) and times_seated(cars, name) == 0
+    :two_seats(name) => times_seated(cars, name) >= 2
+    :absent_in_car(name) => times_seated(cars, name) > 0 and not present.has(name)
     else => false
   }
 }
@@ -84,7 +84,7 @@ spec fn is_driving_problem(problem: Problem, cars: [Car], servers: [Text]) -> Bo
 }
 
 proof fn seats_add_up(cars: [Car], name: Text) {
-  claim cars.flat_map(car => [car.driver] + car.riders).count_of(name) == seats_taken(cars, name)
+  claim cars.flat_map(car => [car.driver] + car.riders).count_of(name) == times_seated(cars, name)
 
   if cars.size > 0 { seats_add_up(cars[..cars.size - 1], name) }
 }

@@ -11,14 +11,14 @@ pub fn Ledger.choose(self, attendees: [Attendee]) -> Choice fails Problem {
   claim succeeds
     == (has_no_repeats(attendees.map(attendee => attendee.name))
       and attendees.size > 0
-      and room(attendees.filter(is_able), attendees.size) >= attendees.size)
+      and total_capacity(attendees.filter(is_able), attendees.size) >= attendees.size)
 
   // The reason that's given for a refusal is true.
   claim if fails problem {
     match problem {
       :nobody_able => attendees.all(attendee => is_excused(attendee))
       :too_little_room(short_by) =>
-        0 < short_by == attendees.size - room(attendees.filter(is_able), attendees.size)
+        0 < short_by == attendees.size - total_capacity(attendees.filter(is_able), attendees.size)
       else => names_a_repeat(problem, attendees.map(attendee => attendee.name))
     }
   }
@@ -113,7 +113,8 @@ fn Ledger.queue(self, attendees: [Attendee]) -> List<Attendee> {
   proved require attendees.all_distinct(attendee => attendee.name)
 
   claim is_permutation(result, attendees.filter(is_able))
-  claim room(result, attendees.size) == room(attendees.filter(is_able), attendees.size)
+  claim total_capacity(result, attendees.size)
+    == total_capacity(attendees.filter(is_able), attendees.size)
   claim @is_line(result, attendees, volunteers_first: false)
 
   able = attendees.filter(is_able)
@@ -151,39 +152,24 @@ fn Ledger.queue(self, attendees: [Attendee]) -> List<Attendee> {
 fn just_enough(queue: [Attendee], group_size: Int) -> List<Text> fails Problem {
   require group_size > 0
 
-  claim succeeds == (room(queue, group_size) >= group_size)
+  claim succeeds == (total_capacity(queue, group_size) >= group_size)
   claim if fails problem {
-    problem is :too_little_room(short_by) and short_by == group_size - room(queue, group_size)
+    problem is :too_little_room(short_by)
+      and short_by == group_size - total_capacity(queue, group_size)
   }
 
   claim if succeeds { is_shortest_front(result, queue, group_size) }
 
   var waiting = group_size
   for at, attendee in queue {
-    // Those still waiting are the group, less the room in the cars so far.
-    invariant waiting > 0 and waiting == group_size - room(queue[..at], group_size)
+    // Those still waiting are the group, less those whom the servers so far can carry.
+    invariant waiting > 0 and waiting == group_size - total_capacity(queue[..at], group_size)
 
-    waiting -= attendee.capacity else group_size
+    waiting -= carries(attendee, group_size)
     if waiting <= 0 { return queue[..at + 1].map(server => server.name) }
   }
 
   fail :too_little_room(waiting)
-}
-
-fn is_able(attendee: Attendee) -> Bool {
-  claim result == not is_excused(attendee)
-
-  attendee.role != :exempt and attendee.capacity != 0
-}
-
-// Whether someone is exempt, or has no car.
-spec fn is_excused(attendee: Attendee) -> Bool {
-  attendee.role == :exempt or attendee.capacity == 0
-}
-
-// An offer doesn't count if it's from someone with no car.
-spec fn is_volunteer(attendee: Attendee) -> Bool {
-  attendee.role == :volunteer and not is_excused(attendee)
 }
 
 // Whether each of these people goes before everyone able who hasn't been picked yet.
@@ -232,10 +218,6 @@ spec fn Ledger.goes_before(
   }
 }
 
-spec fn has_offered(name: Text, attendees: [Attendee]) -> Bool {
-  any attendee in attendees { attendee.name == name and is_volunteer(attendee) }
-}
-
 // Whether one attendee is further behind than another, or is level with them and listed earlier.
 spec fn Ledger.is_due_before(self, name: Text, other: Text, attendees: [Attendee]) -> Bool {
   @earned(name) < @earned(other)
@@ -246,35 +228,19 @@ spec fn place(name: Text, attendees: [Attendee]) -> Int {
   attendees.find_where(attendee => attendee.name == name) else attendees.size
 }
 
-// How many people these servers can carry, counting no limit as the whole group.
-spec fn room(servers: [Attendee], group_size: Int) -> Int {
-  servers.sum(server => server.capacity else group_size)
-}
-
-spec fn are_able(names: [Text], attendees: [Attendee]) -> Bool {
-  every name in names {
-    any attendee in attendees { attendee.name == name and not is_excused(attendee) }
-  }
-}
-
 // Whether the people with these names can carry the group, and couldn't without the last of them.
 spec fn is_just_enough(names: [Text], attendees: [Attendee]) -> Bool {
   names.size > 0
-    and names.sum(name => seats(name, attendees)) >= attendees.size
-    and names[..names.size - 1].sum(name => seats(name, attendees)) < attendees.size
-}
-
-spec fn seats(name: Text, attendees: [Attendee]) -> Int {
-  at = attendees.find_where(attendee => attendee.name == name) else return 0
-  attendees[at].capacity else attendees.size
+    and names.sum(name => capacity_by_name(name, attendees)) >= attendees.size
+    and names[..names.size - 1].sum(name => capacity_by_name(name, attendees)) < attendees.size
 }
 
 spec fn is_shortest_front(names: [Text], queue: [Attendee], group_size: Int) -> Bool {
   0 < names.size <= queue.size
     and (every i, name in names { name == queue[i].name })
-    and room(queue[..names.size - 1], group_size)
+    and total_capacity(queue[..names.size - 1], group_size)
       < group_size
-      <= room(queue[..names.size], group_size)
+      <= total_capacity(queue[..names.size], group_size)
 }
 
 // If those with no car were exempt instead, the choice would be just the same.

@@ -8,7 +8,7 @@ import json { Json }
 import ./balances { Balance, Balances }
 import ./entries {
   Attendee, Car, Entry, Payment, Problem, distinct, has_no_repeats, names_a_repeat, drives,
-  seats_just, seats_taken,
+  seats_just, times_seated,
 }
 import ./fraction { Fraction, ratio }
 import ./names {
@@ -17,6 +17,10 @@ import ./names {
 import ./order { Order }
 import ./posting { effect, effect_scales, fits, parts_needed, post }
 import ./seating { fill_cars, times_listed }
+import ./serving {
+  are_able, capacity_by_name, capacity_of, carries, has_offered, is_able, is_excused, is_volunteer,
+  total_capacity,
+}
 
 // The balances are a running total, so that no call has to go through the whole history. Erasing
 // shuffles the Map, so anything that shows the records' order has to follow `order`.

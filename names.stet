@@ -2,7 +2,7 @@
 
 part proofs/names
 
-import ./entries { Attendee, Car, Entry, Occasion, Payment, has_no_repeats, seats_taken }
+import ./entries { Attendee, Car, Entry, Occasion, Payment, has_no_repeats, times_seated }
 import ./posting { carried, effect, fits }
 
 // Whether someone attends, pays or is paid. Being wished for isn't taking part.
@@ -79,7 +79,7 @@ pub spec fn mentions(entry: Entry, name: Text) -> Bool {
     :occasion(occasion) => {
       (any attendee in occasion.attendees { attendee.name == name or attendee.wish == name })
         or occasion.servers.has(name)
-        or (occasion.cars is some(cars) and seats_taken(cars, name) > 0)
+        or (occasion.cars is some(cars) and times_seated(cars, name) > 0)
     }
     :payment(payment) => payment.payer == name or payment.payee == name
   }

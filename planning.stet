@@ -20,7 +20,9 @@ pub fn Ledger.plan(self, attendees: [Attendee]) -> Plan fails Problem {
   }
 
   claim if succeeds {
-    every car in result.cars { 1 + car.riders.size <= seats(car.driver, attendees) }
+    every car in result.cars {
+      1 + car.riders.size <= capacity_by_name(car.driver, attendees)
+    }
   }
 
   claim if succeeds { result.has_no_needless_car(attendees) }
@@ -54,7 +56,10 @@ fn plan_for(chosen: [Text], attendees: [Attendee]) -> Plan {
 
   claim result.divides_up(chosen)
   claim seats_just(result.cars, attendees.map(attendee => attendee.name))
-  claim every car in result.cars { 1 + car.riders.size <= seats(car.driver, attendees) }
+  claim every car in result.cars {
+    1 + car.riders.size <= capacity_by_name(car.driver, attendees)
+  }
+
   claim result.has_no_needless_car(attendees)
   claim every name in result.spared {
     not has_offered(name, attendees) or every server in chosen { has_offered(server, attendees) }
@@ -71,7 +76,8 @@ fn plan_for(chosen: [Text], attendees: [Attendee]) -> Plan {
   plan = Plan { cars: fill_cars(drivers, riders), spared: chosen.filter(name => spared.has(name)) }
   prove servers.map(server => server.name) == chosen
   prove plan.cars.map(car => car.driver) == drivers.map(driver => driver.name)
-  prove plan.cars.sum(car => seats(car.driver, attendees)) == room(drivers, attendees.size)
+  prove plan.cars.sum(car => capacity_by_name(car.driver, attendees))
+    == total_capacity(drivers, attendees.size)
   proof divided_by_set(plan, chosen, spared)
   plan
 }
@@ -102,16 +108,16 @@ fn everyone_but(drivers: [Attendee], attendees: [Attendee]) -> List<Attendee> {
 // Goes through the servers from last to first, and returns the names of those who aren't needed.
 fn spare(servers: [Attendee], group_size: Int) -> Set<Text> {
   proved require servers.all_distinct(server => server.name)
-  proved require 0 < group_size <= room(servers, group_size)
+  proved require 0 < group_size <= total_capacity(servers, group_size)
 
-  claim room_without(result, servers, group_size) >= group_size
+  claim unspared_capacity(result, servers, group_size) >= group_size
 
   claim every server in servers {
     if server.role == :volunteer {
       not result.has(server.name) or servers.all(other => other.role == :volunteer)
     } else {
       result.has(server.name)
-        or room_without(result, servers, group_size) - (server.capacity else group_size)
+        or unspared_capacity(result, servers, group_size) - capacity_of(server, group_size)
           < group_size
     }
   }
@@ -120,23 +126,23 @@ fn spare(servers: [Attendee], group_size: Int) -> Set<Text> {
   all_offered = servers.all(server => server.role == :volunteer)
 
   // A capacity can be any Int, so their total may not fit in one.
-  var seats_left = servers.sum(server => i128(server.capacity else group_size))
+  var capacity_left = servers.sum(server => i128(carries(server, group_size)))
   var spared = Set<Text>()
   for at, server in reverse servers {
-    invariant group_size <= seats_left == room_without(spared, servers, group_size)
+    invariant group_size <= capacity_left == unspared_capacity(spared, servers, group_size)
     invariant every earlier in servers[..at] { not spared.has(earlier.name) }
     invariant every later in servers[at..] {
       if later.role == :volunteer {
         all_offered or not spared.has(later.name)
       } else {
-        spared.has(later.name) or seats_left - (later.capacity else group_size) < group_size
+        spared.has(later.name) or capacity_left - capacity_of(later, group_size) < group_size
       }
     }
 
-    without = seats_left - (server.capacity else group_size)
+    without = capacity_left - carries(server, group_size)
     if without >= group_size and (all_offered or server.role != :volunteer) {
       spared.add(server.name)
-      seats_left = without
+      capacity_left = without
     }
   }
 
@@ -151,12 +157,14 @@ spec fn Plan.divides_up(self, servers: [Text]) -> Bool {
 
 // Whether each driver volunteered, or the other cars have no room for everyone.
 spec fn Plan.has_no_needless_car(self, attendees: [Attendee]) -> Bool {
-  all_seats = @cars.sum(car => seats(car.driver, attendees))
+  total = @cars.sum(car => capacity_by_name(car.driver, attendees))
   every car in @cars {
-    has_offered(car.driver, attendees) or all_seats - seats(car.driver, attendees) < attendees.size
+    has_offered(car.driver, attendees)
+      or total - capacity_by_name(car.driver, attendees) < attendees.size
   }
 }
 
-spec fn room_without(spared: Set<Text>, servers: [Attendee], group_size: Int) -> Int {
-  servers.sum(server => if spared.has(server.name) { 0 } else { server.capacity else group_size })
+// How many people the servers who aren't spared can carry between them.
+spec fn unspared_capacity(spared: Set<Text>, servers: [Attendee], group_size: Int) -> Int {
+  servers.sum(server => if spared.has(server.name) { 0 } else { capacity_of(server, group_size) })
 }

@@ -2,7 +2,7 @@
 
 import big { Integer }
 import ./balances { Balances }
-import ./entries { Car, Entry, Payment, has_no_repeats, seats_taken }
+import ./entries { Car, Entry, Payment, has_no_repeats, times_seated }
 import ./fraction { divide_exactly }
 
 // The rule for charging and crediting: what this entry adds to a person's standing, where a turn is
@@ -33,7 +33,7 @@ spec fn share(group: [Text], name: Text, scale: Int) -> Int {
 
 // How many people someone drove, counting themselves.
 pub spec fn carried(cars: [Car], name: Text) -> Int {
-  claim result == 0 or seats_taken(cars, name) > 0
+  claim result == 0 or times_seated(cars, name) > 0
 
   cars.sum(car => if car.driver == name { 1 + car.riders.size } else { 0 })
 }
@@ -58,7 +58,7 @@ pub fn parts_needed(entry: Entry) -> Integer {
   match entry {
     :occasion(occasion) => {
       present = Integer.from_int(occasion.attendees.size)
-      prove if occasion.cars is some(cars) { seats_taken(cars, cars[0].driver) > 0 }
+      prove if occasion.cars is some(cars) { times_seated(cars, cars[0].driver) > 0 }
       if occasion.cars is none { present.mul_int(occasion.servers.size) } else { present }
     }
     :payment(payment) => payment.amount.denominator
@@ -102,7 +102,7 @@ fn pay_drivers(edit balances: Balances, cars: [Car], fare: Integer) {
 
   claim every name: Text {
     balances.of(name)
-      == (old balances).of(name) + (carried(cars, name) - seats_taken(cars, name)) * fare.value()
+      == (old balances).of(name) + (carried(cars, name) - times_seated(cars, name)) * fare.value()
   }
 
   for car in cars {

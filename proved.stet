@@ -1,7 +1,7 @@
 // Rules about several calls, each stated on a function that makes them. This file is only here for
 // its proofs, and the package's users can't import it.
 
-import ./entries { Attendee, Capacity, Car, Entry, Occasion, has_no_repeats, seats_taken }
+import ./entries { Attendee, Capacity, Car, Entry, Occasion, has_no_repeats, times_seated }
 import ./fraction { Fraction, equal_ratios }
 import ./ledger { Ledger, moved_by, standings_follow_from_records }
 import ./posting { carried, effect, effect_scales, fits }
@@ -50,7 +50,7 @@ pub fn record_plan(edit ledger: Ledger, id: Text, attendees: [Attendee], burden:
   claim succeeds
 
   plan = ledger.plan(attendees) catch _ { return false }
-  prove seats_taken(plan.cars, attendees[0].name) == 1
+  prove times_seated(plan.cars, attendees[0].name) == 1
   ledger.record(id, :occasion(Occasion { attendees, cars: plan.cars, burden }))
   true
 }
@@ -244,10 +244,10 @@ proof fn effect_adds(
 // Someone whose only seat is in this car carries everyone in it if they drive, and otherwise
 // nobody.
 proof fn one_seat(cars: [Car], at: Int, name: Text) {
-  require 0 <= at < cars.size, seats_taken(cars, name) <= 1
+  require 0 <= at < cars.size, times_seated(cars, name) <= 1
   require cars[at].driver == name or cars[at].riders.has(name)
 
-  claim seats_taken(cars, name) == 1
+  claim times_seated(cars, name) == 1
   claim carried(cars, name) == if cars[at].riders.has(name) { 0 } else { 1 + cars[at].riders.size }
 }
 
@@ -263,7 +263,7 @@ proof fn gains_for_others(
   require occasion.cars is some(given) and given == cars,
     entry.is_valid(),
     fits(entry, after.scale())
-  require seats_taken(cars, name) == 1
+  require times_seated(cars, name) == 1
   require (after.earned(name) - effect(entry, name, after.scale())) * before.scale()
     == before.earned(name) * after.scale()
 

@@ -1,24 +1,25 @@
 // Which car each rider takes.
 
-import ./entries { Attendee, Car, seats_taken }
+import ./entries { Attendee, Car, times_seated }
+import ./serving { capacity_of, carries, total_capacity }
 
 // Seats the riders in the drivers' cars, which must have room for them all. Both keep their order.
 pub fn fill_cars(drivers: [Attendee], riders: [Attendee]) -> List<Car> {
   spec group_size = drivers.size + riders.size
 
   proved require every driver in drivers { driver.capacity != 0 }
-  proved require drivers.sum(driver => driver.capacity else group_size) >= group_size
+  proved require total_capacity(drivers, group_size) >= group_size
 
   claim result.size == drivers.size
   claim every at, car in result {
-    car.driver == drivers[at].name and 1 + car.riders.size <= (drivers[at].capacity else group_size)
+    car.driver == drivers[at].name and 1 + car.riders.size <= capacity_of(drivers[at], group_size)
   }
 
   claim every name: Text {
-    seats_taken(result, name) == times_listed(drivers, name) + times_listed(riders, name)
+    times_seated(result, name) == times_listed(drivers, name) + times_listed(riders, name)
   }
 
-  capacities: List<Int> = drivers.map(driver => driver.capacity else (drivers.size + riders.size))
+  capacities = drivers.map(driver => carries(driver, drivers.size + riders.size))
   (granted, people) = grant_wishes(wished_cars(drivers, riders), capacities)
   var fleet = Fleet.new(capacities, people)
   var cars = drivers.map(driver => Car { driver: driver.name })
@@ -31,7 +32,7 @@ pub fn fill_cars(drivers: [Attendee], riders: [Attendee]) -> List<Car> {
     }
 
     invariant every name: Text {
-      seats_taken(cars, name) == times_listed(drivers, name) + times_listed(riders[..at], name)
+      times_seated(cars, name) == times_listed(drivers, name) + times_listed(riders[..at], name)
     }
 
     car = granted[at] else fleet.take_seat()

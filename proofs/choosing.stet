@@ -10,7 +10,7 @@ proof fn front_is_just_enough(names: [Text], queue: [Attendee], attendees: [Atte
   claim is_just_enough(names, attendees)
 
   prove every attendee in queue {
-    seats(attendee.name, attendees) == (attendee.capacity else attendees.size)
+    capacity_by_name(attendee.name, attendees) == capacity_of(attendee, attendees.size)
   }
 }
 
@@ -50,7 +50,7 @@ proof fn volunteers_move_up(
   require ledger.is_line(queue, attendees, false), moved == volunteers + others
 
   claim ledger.is_line(moved, attendees, true)
-  claim room(moved, attendees.size) == room(queue, attendees.size)
+  claim total_capacity(moved, attendees.size) == total_capacity(queue, attendees.size)
   claim if attendees.all(attendee => not is_volunteer(attendee)) { moved == queue } by {
     filter_none(queue, attendee => attendee.role == :volunteer)
     filter_all(queue, attendee => attendee.role != :volunteer)
@@ -59,7 +59,7 @@ proof fn volunteers_move_up(
   filter_sum(
     queue,
     attendee => attendee.role == :volunteer,
-    attendee => attendee.capacity else attendees.size,
+    attendee => capacity_of(attendee, attendees.size),
   )
   prove every attendee in queue {
     has_offered(attendee.name, attendees) == (attendee.role == :volunteer)
@@ -86,7 +86,7 @@ proof fn same_group(ledger: Ledger, attendees: [Attendee], exempted: [Attendee])
   claim attendees.filter(is_able) == exempted.filter(is_able)
   claim every name: Text {
     place(name, attendees) == place(name, exempted)
-      and seats(name, attendees) == seats(name, exempted)
+      and capacity_by_name(name, attendees) == capacity_by_name(name, exempted)
       and has_offered(name, attendees) == has_offered(name, exempted)
   }
 }
@@ -126,7 +126,8 @@ proof fn one_right_pick(
 proof fn front_is_too_small(names: [Text], size: Int, attendees: [Attendee]) {
   require is_just_enough(names, attendees), 0 <= size <= names.size
 
-  claim size == names.size or names[..size].sum(name => seats(name, attendees)) < attendees.size
+  claim size == names.size
+    or names[..size].sum(name => capacity_by_name(name, attendees)) < attendees.size
 }
 
 proof fn same_front(

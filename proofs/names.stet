@@ -40,8 +40,8 @@ proof fn cars_merge(before: [Car], after: [Car], wrong: Text, right: Text) {
   require cars_match(before, after, wrong, right), wrong != right
 
   claim every name: Text {
-    seats_taken(after, name)
-      == merged(name, wrong, right, seats_taken(before, name), seats_taken(before, wrong))
+    times_seated(after, name)
+      == merged(name, wrong, right, times_seated(before, name), times_seated(before, wrong))
   }
 
   claim every name: Text {

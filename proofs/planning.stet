@@ -7,7 +7,7 @@ proof fn found_by_name(attendees: [Attendee]) {
   require attendees.all_distinct(attendee => attendee.name)
 
   claim every attendee in attendees {
-    seats(attendee.name, attendees) == (attendee.capacity else attendees.size)
+    capacity_by_name(attendee.name, attendees) == capacity_of(attendee, attendees.size)
   }
 
   claim every attendee in attendees {
@@ -53,7 +53,7 @@ proof fn drives_or_rides(attendees: [Attendee], drivers: [Attendee], riders: [At
 proof fn after_sparing(servers: [Attendee], spared: Set<Text>, group_size: Int) {
   spec drivers = servers.filter(server => not spared.has(server.name))
 
-  claim room(drivers, group_size) == room_without(spared, servers, group_size)
+  claim total_capacity(drivers, group_size) == unspared_capacity(spared, servers, group_size)
   claim drivers.map(driver => driver.name)
     == servers.map(server => server.name).filter(name => not spared.has(name))
 
