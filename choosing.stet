@@ -87,8 +87,8 @@ pub fn Ledger.choose(self, attendees: [Attendee]) -> Choice fails Problem {
   queue = @queue(attendees)
   if queue.is_empty() { fail :nobody_able }
 
-  volunteers = queue.filter(attendee => attendee.role == :volunteer)
-  others = queue.filter(attendee => attendee.role != :volunteer)
+  volunteers = queue.filter(steps_in)
+  others = queue.filter(attendee => not steps_in(attendee))
   serving_order = volunteers + others
   proof volunteers_move_up(self, queue, serving_order, attendees)
   recommended = just_enough(queue, attendees.size)

@@ -19,7 +19,7 @@ import ./posting { effect, effect_scales, fits, parts_needed, post }
 import ./seating { fill_cars, times_listed }
 import ./serving {
   are_able, capacity_by_name, capacity_of, carries, has_offered, is_able, is_excused, is_volunteer,
-  total_capacity,
+  steps_in, total_capacity,
 }
 
 // The balances are a running total, so that no call has to go through the whole history. Erasing

@@ -78,6 +78,14 @@ fn plan_for(chosen: [Text], attendees: [Attendee]) -> Plan {
   prove plan.cars.map(car => car.driver) == drivers.map(driver => driver.name)
   prove plan.cars.sum(car => capacity_by_name(car.driver, attendees))
     == total_capacity(drivers, attendees.size)
+
+  // This spares the prover a long search.
+  prove every driver in drivers {
+    has_offered(driver.name, attendees)
+      or total_capacity(drivers, attendees.size) - capacity_by_name(driver.name, attendees)
+        < attendees.size
+  }
+
   proof divided_by_set(plan, chosen, spared)
   plan
 }
@@ -113,8 +121,8 @@ fn spare(servers: [Attendee], group_size: Int) -> Set<Text> {
   claim unspared_capacity(result, servers, group_size) >= group_size
 
   claim every server in servers {
-    if server.role == :volunteer {
-      not result.has(server.name) or servers.all(other => other.role == :volunteer)
+    if is_volunteer(server) {
+      not result.has(server.name) or servers.all(other => is_volunteer(other))
     } else {
       result.has(server.name)
         or unspared_capacity(result, servers, group_size) - capacity_of(server, group_size)
@@ -123,7 +131,7 @@ fn spare(servers: [Attendee], group_size: Int) -> Set<Text> {
   }
 
   // Otherwise, sparing a volunteer would leave someone to drive who hadn't offered.
-  all_offered = servers.all(server => server.role == :volunteer)
+  all_offered = servers.all(steps_in)
 
   // A capacity can be any Int, so their total may not fit in one.
   var capacity_left = servers.sum(server => i128(carries(server, group_size)))
@@ -132,7 +140,7 @@ fn spare(servers: [Attendee], group_size: Int) -> Set<Text> {
     invariant group_size <= capacity_left == unspared_capacity(spared, servers, group_size)
     invariant every earlier in servers[..at] { not spared.has(earlier.name) }
     invariant every later in servers[at..] {
-      if later.role == :volunteer {
+      if is_volunteer(later) {
         all_offered or not spared.has(later.name)
       } else {
         spared.has(later.name) or capacity_left - capacity_of(later, group_size) < group_size
@@ -140,7 +148,7 @@ fn spare(servers: [Attendee], group_size: Int) -> Set<Text> {
     }
 
     without = capacity_left - carries(server, group_size)
-    if without >= group_size and (all_offered or server.role != :volunteer) {
+    if without >= group_size and (all_offered or not steps_in(server)) {
       spared.add(server.name)
       capacity_left = without
     }

@@ -11,6 +11,13 @@ pub fn is_able(attendee: Attendee) -> Bool {
   attendee.role != :exempt and attendee.capacity != 0
 }
 
+// Whether someone goes before those who didn't offer, and isn't spared in their place.
+pub fn steps_in(attendee: Attendee) -> Bool {
+  claim result == is_volunteer(attendee)
+
+  attendee.role == :volunteer and is_able(attendee)
+}
+
 // Returns how many of a group someone can carry, counting themselves.
 pub fn carries(attendee: Attendee, group_size: Int) -> Int {
   claim result == capacity_of(attendee, group_size)

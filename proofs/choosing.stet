@@ -43,8 +43,8 @@ proof fn volunteers_move_up(
   moved: [Attendee],
   attendees: [Attendee],
 ) {
-  spec volunteers = queue.filter(attendee => attendee.role == :volunteer)
-  spec others = queue.filter(attendee => attendee.role != :volunteer)
+  spec volunteers = queue.filter(steps_in)
+  spec others = queue.filter(attendee => not steps_in(attendee))
 
   require attendees.all_distinct(attendee => attendee.name)
   require ledger.is_line(queue, attendees, false), moved == volunteers + others
@@ -52,17 +52,13 @@ proof fn volunteers_move_up(
   claim ledger.is_line(moved, attendees, true)
   claim total_capacity(moved, attendees.size) == total_capacity(queue, attendees.size)
   claim if attendees.all(attendee => not is_volunteer(attendee)) { moved == queue } by {
-    filter_none(queue, attendee => attendee.role == :volunteer)
-    filter_all(queue, attendee => attendee.role != :volunteer)
+    filter_none(queue, steps_in)
+    filter_all(queue, attendee => not steps_in(attendee))
   }
 
-  filter_sum(
-    queue,
-    attendee => attendee.role == :volunteer,
-    attendee => capacity_of(attendee, attendees.size),
-  )
+  filter_sum(queue, steps_in, attendee => capacity_of(attendee, attendees.size))
   prove every attendee in queue {
-    has_offered(attendee.name, attendees) == (attendee.role == :volunteer)
+    has_offered(attendee.name, attendees) == is_volunteer(attendee)
   }
 
   prove every i in 0..volunteers.size {
