@@ -9,7 +9,7 @@ pub data Choice { recommended: List<Text>, servers: List<Text> }
 // Chooses who serves this group, and records nothing. A tie goes to whoever is listed first.
 pub fn Ledger.choose(self, attendees: [Attendee]) -> Choice fails Problem {
   claim succeeds
-    == (has_no_repeats(attendees.map(attendee => attendee.name))
+    == (attendees.all_distinct(attendee => attendee.name)
       and attendees.size > 0
       and total_capacity(attendees.filter(is_able), attendees.size) >= attendees.size)
 
@@ -80,7 +80,7 @@ pub fn Ledger.choose(self, attendees: [Attendee]) -> Choice fails Problem {
   }
 
   claim if succeeds {
-    has_no_repeats(result.recommended) and has_no_repeats(result.servers)
+    result.recommended.all_distinct(name => name) and result.servers.all_distinct(name => name)
   }
 
   _ = distinct(attendees.map(attendee => attendee.name))
@@ -89,17 +89,17 @@ pub fn Ledger.choose(self, attendees: [Attendee]) -> Choice fails Problem {
 
   volunteers = queue.filter(steps_in)
   others = queue.filter(attendee => not steps_in(attendee))
-  serving_order = volunteers + others
-  proof volunteers_move_up(self, queue, serving_order, attendees)
+  serving_queue = volunteers + others
+  proof volunteers_move_up(self, queue, serving_queue, attendees)
   recommended = just_enough(queue, attendees.size)
-  servers = just_enough(serving_order, attendees.size)
+  servers = just_enough(serving_queue, attendees.size)
   proof front_is_next(self, recommended, queue, attendees, false)
-  proof front_is_next(self, servers, serving_order, attendees, true)
+  proof front_is_next(self, servers, serving_queue, attendees, true)
   proof front_is_just_enough(recommended, queue, attendees)
 
-  // The servers are the front of their own line, so the same reason holds for them.
-  proof front_is_just_enough(servers, serving_order, attendees)
-  prove if serving_order == queue { servers == recommended } by {
+  // The servers are the front of their own queue, so the same reason holds for them.
+  proof front_is_just_enough(servers, serving_queue, attendees)
+  prove if serving_queue == queue { servers == recommended } by {
     one_shortest_front(recommended, servers, queue, attendees.size)
   }
 
@@ -115,7 +115,7 @@ fn Ledger.queue(self, attendees: [Attendee]) -> List<Attendee> {
   claim is_permutation(result, attendees.filter(is_able))
   claim total_capacity(result, attendees.size)
     == total_capacity(attendees.filter(is_able), attendees.size)
-  claim @is_line(result, attendees, volunteers_first: false)
+  claim @is_queue(result, attendees, volunteers_first: false)
 
   able = attendees.filter(is_able)
   prove every i in 0..able.size {
@@ -189,17 +189,17 @@ spec fn Ledger.are_next(
 }
 
 // Whether this is just the able attendees, in the order that they'd be picked.
-spec fn Ledger.is_line(
+spec fn Ledger.is_queue(
   self,
-  line: [Attendee],
+  queue: [Attendee],
   attendees: [Attendee],
   volunteers_first: Bool,
 ) -> Bool {
-  (every attendee in line { attendees.has(attendee) and not is_excused(attendee) })
-    and (every attendee in attendees { is_excused(attendee) or line.has(attendee) })
-    and every i in 0..line.size {
+  (every attendee in queue { attendees.has(attendee) and not is_excused(attendee) })
+    and (every attendee in attendees { is_excused(attendee) or queue.has(attendee) })
+    and every i in 0..queue.size {
       every j in 0..i {
-        @goes_before(line[j].name, line[i].name, attendees, volunteers_first)
+        @goes_before(queue[j].name, queue[i].name, attendees, volunteers_first)
       }
     }
 }

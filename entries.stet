@@ -114,7 +114,7 @@ pub fn Entry.check(self) fails Problem {
 
 // Returns the names as a set, and fails if any is listed twice.
 pub fn distinct(names: [Text]) -> Set<Text> fails Problem {
-  claim succeeds == has_no_repeats(names)
+  claim succeeds == names.all_distinct(name => name)
   claim if fails problem { names_a_repeat(problem, names) }
   claim if succeeds {
     every name: Text { result.has(name) == names.has(name) }
@@ -135,8 +135,8 @@ pub spec fn Entry.is_valid(self) -> Bool {
   match self {
     :occasion(occasion) => {
       present = occasion.attendees.map(attendee => attendee.name)
-      has_no_repeats(present)
-        and has_no_repeats(occasion.servers)
+      present.all_distinct(name => name)
+        and occasion.servers.all_distinct(name => name)
         and occasion.burden >= 0
         and if occasion.cars is some(cars) {
           cars.size > 0
@@ -177,10 +177,4 @@ pub spec fn Entry.has_problem(self, problem: Problem) -> Bool {
 // Whether the problem says that someone is listed twice, and they are.
 pub spec fn names_a_repeat(problem: Problem, names: [Text]) -> Bool {
   problem is :listed_twice(name) and names.count_of(name) >= 2
-}
-
-pub spec fn has_no_repeats(names: [Text]) -> Bool {
-  every i in 0..names.size {
-    every j in 0..i { names[i] != names[j] }
-  }
 }

@@ -7,8 +7,8 @@ import big { Integer }
 import json { Json }
 import ./balances { Balance, Balances }
 import ./entries {
-  Attendee, Car, Entry, Payment, Problem, distinct, has_no_repeats, names_a_repeat, drives,
-  seats_just, times_seated,
+  Attendee, Car, Entry, Payment, Problem, distinct, names_a_repeat, drives, seats_just,
+  times_seated,
 }
 import ./fraction { Fraction, ratio }
 import ./names {
@@ -134,7 +134,7 @@ fn Ledger.tidy(edit self) {
 
 // Returns the ids in the order that they were recorded. A corrected record keeps its place.
 pub fn Ledger.ids(self) -> List<Text> {
-  claim has_no_repeats(result)
+  claim result.all_distinct(id => id)
   claim every id: Text { result.has(id) == (@get(id) is not none) }
 
   positions = @order.positions()

@@ -2,7 +2,7 @@
 
 part proofs/names
 
-import ./entries { Attendee, Car, Entry, Occasion, Payment, has_no_repeats, times_seated }
+import ./entries { Attendee, Car, Entry, Occasion, Payment, times_seated }
 import ./posting { carried, effect, fits }
 
 // Whether someone attends, pays or is paid. Being wished for isn't taking part.

@@ -51,7 +51,8 @@ pub fn Ledger.plan(self, attendees: [Attendee]) -> Plan fails Problem {
 }
 
 fn plan_for(chosen: [Text], attendees: [Attendee]) -> Plan {
-  proved require attendees.all_distinct(attendee => attendee.name), has_no_repeats(chosen)
+  proved require attendees.all_distinct(attendee => attendee.name),
+    chosen.all_distinct(name => name)
   proved require are_able(chosen, attendees), is_just_enough(chosen, attendees)
 
   claim result.divides_up(chosen)

@@ -2,7 +2,7 @@
 
 import big { Integer }
 import ./balances { Balances }
-import ./entries { Car, Entry, Payment, has_no_repeats, times_seated }
+import ./entries { Car, Entry, Payment, times_seated }
 import ./fraction { divide_exactly }
 
 // The rule for charging and crediting: what this entry adds to a person's standing, where a turn is
@@ -113,8 +113,8 @@ fn pay_drivers(edit balances: Balances, cars: [Car], fare: Integer) {
 fn share_out(edit balances: Balances, burden: Integer, charged: [Text], credited: [Text]) {
   spec scale = (old balances).scale.value()
 
-  proved require has_no_repeats(charged), divides(charged.size, scale)
-  proved require has_no_repeats(credited), divides(credited.size, scale)
+  proved require charged.all_distinct(name => name), divides(charged.size, scale)
+  proved require credited.all_distinct(name => name), divides(credited.size, scale)
 
   claim balances.scale == old balances.scale
 

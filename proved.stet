@@ -1,7 +1,7 @@
 // Rules about several calls, each stated on a function that makes them. This file is only here for
 // its proofs, and the package's users can't import it.
 
-import ./entries { Attendee, Capacity, Car, Entry, Occasion, has_no_repeats, times_seated }
+import ./entries { Attendee, Capacity, Car, Entry, Occasion, times_seated }
 import ./fraction { Fraction, equal_ratios }
 import ./ledger { Ledger, moved_by, standings_follow_from_records }
 import ./posting { carried, effect, effect_scales, fits }
@@ -175,7 +175,7 @@ pub fn leave(edit ledger: Ledger, leaver: Text, ids: [Text]) -> Fraction {
   spec start = old ledger
 
   require ids.size >= ledger.settlement(leaver).size
-  proved require has_no_repeats(ids), every id in ids { ledger.get(id) is none }
+  proved require ids.all_distinct(id => id), every id in ids { ledger.get(id) is none }
 
   claim succeeds and result.numerator.value() == 0
 

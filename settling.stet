@@ -35,7 +35,7 @@ pub fn Ledger.settlement(self, leaver: Str) -> List<Payment> {
 
   // I'm never asked for more payments than it takes: no smaller group could settle with me.
   claim every group: List<Text> {
-    if has_no_repeats(group) and group.size < result.size {
+    if group.all_distinct(name => name) and group.size < result.size {
       group.sum(name => @opposite(name, leaver)) < @earned(leaver) * direction
     }
   }
@@ -79,7 +79,7 @@ pub fn Ledger.settlement(self, leaver: Str) -> List<Payment> {
   }
 
   prove every group: List<Text> {
-    if has_no_repeats(group) and group.size < payments.size {
+    if group.all_distinct(name => name) and group.size < payments.size {
       group.sum(name => @opposite(name, leaver))
         <= others[..payments.size - 1].sum(each => size_of(each))
     }

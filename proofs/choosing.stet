@@ -3,7 +3,7 @@
 part of ledger
 
 proof fn front_is_just_enough(names: [Text], queue: [Attendee], attendees: [Attendee]) {
-  require has_no_repeats(attendees.map(attendee => attendee.name))
+  require attendees.all_distinct(attendee => attendee.name)
   require every attendee in queue { attendees.has(attendee) }
   require is_shortest_front(names, queue, attendees.size)
 
@@ -17,15 +17,15 @@ proof fn front_is_just_enough(names: [Text], queue: [Attendee], attendees: [Atte
 proof fn front_is_next(
   ledger: Ledger,
   names: [Text],
-  line: [Attendee],
+  queue: [Attendee],
   attendees: [Attendee],
   volunteers_first: Bool,
 ) {
-  require ledger.is_line(line, attendees, volunteers_first)
-  require is_shortest_front(names, line, attendees.size)
+  require ledger.is_queue(queue, attendees, volunteers_first)
+  require is_shortest_front(names, queue, attendees.size)
 
   claim ledger.are_next(names, attendees, volunteers_first)
-  claim are_able(names, attendees) and has_no_repeats(names)
+  claim are_able(names, attendees) and names.all_distinct(name => name)
 }
 
 proof fn one_shortest_front(a: [Text], b: [Text], queue: [Attendee], group_size: Int) {
@@ -47,9 +47,9 @@ proof fn volunteers_move_up(
   spec others = queue.filter(attendee => not steps_in(attendee))
 
   require attendees.all_distinct(attendee => attendee.name)
-  require ledger.is_line(queue, attendees, false), moved == volunteers + others
+  require ledger.is_queue(queue, attendees, false), moved == volunteers + others
 
-  claim ledger.is_line(moved, attendees, true)
+  claim ledger.is_queue(moved, attendees, true)
   claim total_capacity(moved, attendees.size) == total_capacity(queue, attendees.size)
   claim if attendees.all(attendee => not is_volunteer(attendee)) { moved == queue } by {
     filter_none(queue, steps_in)
@@ -95,7 +95,7 @@ spec fn Ledger.is_right_pick(
 ) -> Bool {
   @are_next(names, attendees, volunteers_first)
     and are_able(names, attendees)
-    and has_no_repeats(names)
+    and names.all_distinct(name => name)
     and is_just_enough(names, attendees)
 }
 

@@ -27,9 +27,9 @@ pub proof fn renaming_merges(before: Entry, after: Entry, wrong: Text, right: Te
 
 proof fn group_merges(before: [Text], after: [Text], wrong: Text, right: Text) {
   require names_match(before, after, wrong, right), wrong != right
-  require has_no_repeats(before), not (before.has(wrong) and before.has(right))
+  require before.all_distinct(name => name), not (before.has(wrong) and before.has(right))
 
-  claim has_no_repeats(after)
+  claim after.all_distinct(name => name)
   claim every name: Text {
     after.has(name)
       == (name != wrong and (before.has(name) or (name == right and before.has(wrong))))

@@ -39,7 +39,7 @@ proof fn front_covers_most(
   count: Int,
   group: [Text],
 ) {
-  require has_no_repeats(group), group.size <= count < others.size
+  require group.all_distinct(name => name), group.size <= count < others.size
   require every balance in others {
     0 < size_of(balance) == ledger.opposite(balance.name, leaver)
   }
@@ -69,7 +69,7 @@ proof fn excess_is_in_front(
   level: Int,
   group: [Text],
 ) {
-  require has_no_repeats(group)
+  require group.all_distinct(name => name)
   require every balance in front {
     level <= size_of(balance) == ledger.opposite(balance.name, leaver)
   }
