@@ -23,30 +23,20 @@ pub fn Ledger.choose(self, attendees: [Attendee]) -> Choice fails Problem {
     }
   }
 
-  // The first recommendation is furthest behind.
+  // The first recommendation is always an able attendee who is furthest behind.
   claim if succeeds {
-    result.recommended.size > 0 and every attendee in attendees {
-      if not is_excused(attendee) { @earned(result.recommended[0]) <= @earned(attendee.name) }
-    }
-  }
-
-  // Nobody is recommended while someone able who is further behind is passed over.
-  claim if succeeds {
-    every name in result.recommended {
-      every attendee in attendees {
-        is_excused(attendee)
-          or result.recommended.has(attendee.name)
-          or @earned(name) <= @earned(attendee.name)
+    result.recommended.size > 0
+      and are_able(result.recommended[..1], attendees)
+      and every attendee in attendees {
+        if not is_excused(attendee) { @earned(result.recommended[0]) <= @earned(attendee.name) }
       }
-    }
   }
 
-  // Each list is in the right order, down to its ties, and passes nobody over.
+  // Each list has just as many able attendees as it takes, in the order that they're due.
   claim if succeeds {
-    @are_next(result.recommended, attendees, volunteers_first: false)
+    @is_right_pick(result.recommended, attendees, volunteers_first: false)
+      and @is_right_pick(result.servers, attendees, volunteers_first: true)
   }
-
-  claim if succeeds { @are_next(result.servers, attendees, volunteers_first: true) }
 
   // I'm never made to serve while a volunteer sits out.
   claim if succeeds {
@@ -62,25 +52,12 @@ pub fn Ledger.choose(self, attendees: [Attendee]) -> Choice fails Problem {
     result.servers == result.recommended
   }
 
-  // Nobody is picked who is exempt, has no car or is away.
-  claim if succeeds {
-    are_able(result.recommended, attendees) and are_able(result.servers, attendees)
-  }
-
   // I'm never picked if I have no car.
   claim if succeeds {
     every attendee in attendees {
       attendee.capacity != 0
         or not (result.recommended.has(attendee.name) or result.servers.has(attendee.name))
     }
-  }
-
-  claim if succeeds {
-    is_just_enough(result.recommended, attendees) and is_just_enough(result.servers, attendees)
-  }
-
-  claim if succeeds {
-    result.recommended.all_distinct(name => name) and result.servers.all_distinct(name => name)
   }
 
   _ = distinct(attendees.map(attendee => attendee.name))
@@ -172,6 +149,20 @@ fn just_enough(queue: [Attendee], group_size: Int) -> List<Text> fails Problem {
   fail :too_little_room(waiting)
 }
 
+// Whether these are the people to pick: each is able and comes once, nobody is passed over, and it
+// takes all of them to carry the group.
+spec fn Ledger.is_right_pick(
+  self,
+  names: [Text],
+  attendees: [Attendee],
+  volunteers_first: Bool,
+) -> Bool {
+  @are_next(names, attendees, volunteers_first)
+    and are_able(names, attendees)
+    and names.all_distinct(name => name)
+    and is_just_enough(names, attendees)
+}
+
 // Whether each of these people goes before everyone able who hasn't been picked yet.
 spec fn Ledger.are_next(
   self,
@@ -252,6 +243,8 @@ pub proof fn no_car_is_as_exempt(ledger: Ledger, attendees: [Attendee], exempted
   } by {
     same_group(ledger, attendees, exempted)
     if ledger.choose(attendees) returns choice and ledger.choose(exempted) returns other {
+      right_pick_carries_over(ledger, other.recommended, attendees, exempted, false)
+      right_pick_carries_over(ledger, other.servers, attendees, exempted, true)
       one_right_pick(ledger, choice.recommended, other.recommended, attendees, false)
       one_right_pick(ledger, choice.servers, other.servers, attendees, true)
     }

@@ -87,16 +87,23 @@ proof fn same_group(ledger: Ledger, attendees: [Attendee], exempted: [Attendee])
   }
 }
 
-spec fn Ledger.is_right_pick(
-  self,
+// The right pick once those with no car are exempt is also the right one as they were.
+proof fn right_pick_carries_over(
+  ledger: Ledger,
   names: [Text],
   attendees: [Attendee],
+  exempted: [Attendee],
   volunteers_first: Bool,
-) -> Bool {
-  @are_next(names, attendees, volunteers_first)
-    and are_able(names, attendees)
-    and names.all_distinct(name => name)
-    and is_just_enough(names, attendees)
+) {
+  require exempts_those_with_no_car(attendees, exempted)
+  require ledger.is_right_pick(names, exempted, volunteers_first)
+
+  claim ledger.is_right_pick(names, attendees, volunteers_first)
+
+  same_group(ledger, attendees, exempted)
+  prove every at, attendee in attendees {
+    attendee.name == exempted[at].name and is_excused(attendee) == is_excused(exempted[at])
+  }
 }
 
 // The claims of `choose` leave room for only one answer.
