@@ -70,25 +70,36 @@ fn is_lower(a: Balance, b: Balance) -> Bool {
 
 // Cuts the parts finer, until a turn can be shared evenly in this many ways. Nobody's balance
 // changes in value.
-pub fn Balances.refine(edit self, ways: Integer) {
+pub fn Balances.grow_scale(edit self, ways: Integer) {
   proved require ways.value() > 0
 
   claim @scale.value() % ways.value() == 0
   claim @refines(old self)
 
-  common = @scale.magnitude.gcd(ways.magnitude).to_integer()
-  factor = divide_exactly(ways, common)
-  rest = divide_exactly(@scale, common)
-  finer = rest.mul(ways)  // This is the least common multiple.
-  prove finer.value() == @scale.value() * factor.value()
+  factor = missing_factor(@scale, ways)
   if factor.to_int() == 1 { return }
   multiply_each(edit @parts, factor)
-  @scale = finer
+  @scale = @scale.mul(factor)
+}
+
+// Returns the least that a scale has to be multiplied by, to be shared evenly in this many ways.
+pub fn missing_factor(scale: Integer, ways: Integer) -> Integer {
+  proved require scale.value() > 0, ways.value() > 0
+
+  claim result.value() > 0 and scale.value() * result.value() % ways.value() == 0
+
+  common = scale.magnitude.gcd(ways.magnitude).to_integer()
+  factor = divide_exactly(ways, common)
+
+  // `gcd` isn't proved, so this checks that its answer divides the scale too.
+  rest = divide_exactly(scale, common)
+  prove scale.value() * factor.value() == rest.value() * ways.value()
+  factor
 }
 
 // Cuts a turn into this many parts instead, and frees any spare room. Each balance has to come to a
 // whole number of them, and doesn't change in value.
-pub fn Balances.recut(edit self, scale: Integer) {
+pub fn Balances.set_scale(edit self, scale: Integer) {
   proved require scale.value() > 0
 
   claim @scale == scale

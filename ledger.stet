@@ -15,20 +15,21 @@ import ./names {
   holds, involves_both, is_renaming, mentions, merged, renamed, renaming_merges, takes_part,
 }
 import ./order { Order }
-import ./posting { effect, effect_scales, fits, parts_needed, post }
+import ./posting { effect, fits, post }
 import ./seating { fill_cars, times_listed }
 import ./serving {
   are_able, capacity_by_name, capacity_of, carries, has_offered, is_able, is_excused, is_volunteer,
   steps_in, total_capacity,
 }
+import ./tally { grow_scale_for, is_tally, same_value, shrink_scale_for, total_effect }
 
-// The balances are a running total, so that no call has to go through the whole history. Erasing
-// shuffles the Map, so anything that shows the records' order has to follow `order`.
+// The balances are a running total, so that a standing needn't be added up from the history.
+// Erasing shuffles the Map, so anything that shows the records' order has to follow `order`.
 pub type Ledger {
   records: Map<Text, Entry>,
   order: Order,
   balances: Balances,
-  erased_since_tidying: Size = 0,
+  erased_since_compacting: Size = 0,
 }
   claim @order.listed().size == @records.size
   claim every _, entry in @records { entry.is_valid() }
@@ -71,7 +72,7 @@ pub fn Ledger.record(edit self, id: Str, take entry: Entry) fails Problem {
 
   if @records.has(id) { fail :id_in_use(id) }
   entry.check()
-  make_fit(edit @balances, entry, proof_only(@records.values()))
+  grow_scale_for(edit @balances, entry, proof_only(@records.values()))
   post(edit @balances, entry, times: 1)
   @records[id] = entry
   @order.push()
@@ -94,7 +95,7 @@ pub fn Ledger.correct(edit self, id: Str, take entry: Entry) fails Problem {
 
   mistake = @records.get(id) else fail :no_such_record(id)
   entry.check()
-  make_fit(edit @balances, entry, proof_only(@records.values()))
+  grow_scale_for(edit @balances, entry, proof_only(@records.values()))
   post(edit @balances, mistake, times: -1)
   post(edit @balances, entry, times: 1)
   @records[id] = entry
@@ -113,23 +114,22 @@ pub fn Ledger.erase(edit self, id: Str) fails Problem {
   @records.swap_remove(id)
   @order.swap_remove(position)
 
-  // Tidying goes through all that's left, so it waits until as much has been erased.
-  if @erased_since_tidying < @records.size + @balances.size() {
-    @erased_since_tidying += 1
+  // Compacting goes through all that's left, so it waits until as much has been erased.
+  if @erased_since_compacting < @records.size + @balances.size() {
+    @erased_since_compacting += 1
   } else {
-    @tidy()
+    @compact()
   }
 }
 
 // Frees what only the erased records needed: their room, and the finer parts that they called for.
-fn Ledger.tidy(edit self) {
+fn Ledger.compact(edit self) {
   claim identical(@records.entry_list(), (old @records).entry_list())
     and identical(@order, old @order)
 
-  scale = scale_for(@records)
-  retally(edit @balances, scale, proof_only(@records.values()))
+  shrink_scale_for(edit @balances, @records)
   @records.shrink_to_fit()
-  @erased_since_tidying = 0
+  @erased_since_compacting = 0
 }
 
 // Returns the ids in the order that they were recorded. A corrected record keeps its place.
@@ -189,107 +189,12 @@ pub fn Ledger.standings(self) -> List<Standing> {
   standings
 }
 
-// Cuts the balances' parts finer, until a new entry fits as well as those that they're a tally of.
-fn make_fit(edit balances: Balances, entry: Entry, history: ProofOnly<List<Entry>>) {
-  proved require entry.is_valid(), is_tally(balances, history)
-
-  claim is_tally(balances, history) and fits(entry, balances.scale.value())
-  claim every name: Text {
-    balances.of(name) * (old balances).scale.value()
-      == (old balances).of(name) * balances.scale.value()
-  }
-
-  spec coarse = balances.scale.value()
-  needed = parts_needed(entry)
-  balances.refine(needed)
-  spec fine = balances.scale.value()
-  proof history_scales(history, coarse, fine / coarse)
-}
-
-// Moves the balances to another scale that their history fits.
-fn retally(edit balances: Balances, scale: Integer, history: ProofOnly<List<Entry>>) {
-  proved require is_tally(balances, history)
-  proved require scale.value() > 0, every entry in history { fits(entry, scale.value()) }
-
-  claim is_tally(balances, history)
-
-  spec was = balances.scale.value()
-  balances.recut(scale)
-  prove every name: Text {
-    balances.of(name) == total_effect(history, name, scale.value())
-  } by {
-    same_value(history, name, was, scale.value())
-  }
-}
-
-// Returns how many parts a turn would be cut into, had these been the only records.
-fn scale_for(records: Map<Text, Entry>) -> Integer {
-  proved require every _, entry in records { entry.is_valid() }
-
-  claim result.value() > 0 and every entry in records.values() { fits(entry, result.value()) }
-
-  var blank = Balances.new()
-  for at in 0..records.size {
-    spec coarse = blank.scale.value()
-    needed = parts_needed(records.value_at(at))
-    blank.refine(needed)
-    proof history_scales(records.values()[..at], coarse, blank.scale.value() / coarse)
-  }
-
-  blank.scale
-}
-
 // How many parts a turn is cut into.
 pub spec fn Ledger.scale(self) -> Int { @balances.scale.value() }
 
 // What the records add up to for one person, in those parts.
 pub spec fn Ledger.earned(self, name: Text) -> Int {
   total_effect(@records.values(), name, @scale())
-}
-
-// What a history adds up to for one person, in parts.
-pub spec fn total_effect(history: [Entry], name: Text, scale: Int) -> Int {
-  history.sum(entry => effect(entry, name, scale))
-}
-
-// Whether the balances are exactly what the history adds up to.
-spec fn is_tally(balances: Balances, history: [Entry]) -> Bool {
-  scale = balances.scale.value()
-  (every entry in history { fits(entry, scale) })
-    and every name: Text { balances.of(name) == total_effect(history, name, scale) }
-}
-
-proof fn history_scales(history: [Entry], scale: Int, factor: Int) {
-  require scale > 0, factor > 0, every entry in history { fits(entry, scale) }
-
-  claim every entry in history { fits(entry, scale * factor) }
-
-  claim every name: Text {
-    total_effect(history, name, scale * factor) == total_effect(history, name, scale) * factor
-  } by {
-    prove every entry in history {
-      effect(entry, name, scale * factor) == factor * effect(entry, name, scale)
-    } by {
-      effect_scales(entry, scale, factor)
-    }
-
-    sum_scaled(
-      history,
-      factor,
-      entry => effect(entry, name, scale),
-      entry => effect(entry, name, scale * factor),
-    )
-  }
-}
-
-// A history adds up to the same fraction of a turn at any two scales that it fits.
-proof fn same_value(history: [Entry], name: Text, scale: Int, other: Int) {
-  require scale > 0, other > 0, every entry in history { fits(entry, scale) and fits(entry, other) }
-
-  claim total_effect(history, name, scale) * other == total_effect(history, name, other) * scale
-
-  history_scales(history, scale, other)
-  history_scales(history, other, scale)
 }
 
 // However two ledgers came by their records, and in whatever order, the same records give the same
