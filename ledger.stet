@@ -1,7 +1,7 @@
 // A group's records, and the standings that follow from them.
 
 part choosing, planning, renaming, saving, settling
-part proofs/choosing, proofs/planning, proofs/renaming, proofs/settling
+part proofs/choosing, proofs/ledger, proofs/planning, proofs/renaming, proofs/settling
 
 import big { Integer }
 import json { Json }
@@ -14,7 +14,7 @@ import ./fraction { Fraction, ratio }
 import ./names {
   holds, involves_both, is_renaming, mentions, merged, renamed, renaming_merges, takes_part,
 }
-import ./order { Order }
+import ./order { Order, after_removal }
 import ./posting { effect, fits, post }
 import ./seating { fill_cars, times_listed }
 import ./serving {
@@ -24,7 +24,7 @@ import ./serving {
 import ./tally { grow_scale_for, is_tally, same_value, shrink_scale_for, total_effect }
 
 // The balances are a running total, so that a standing needn't be added up from the history.
-// Erasing shuffles the Map, so anything that shows the records' order has to follow `order`.
+// Erasing shuffles the Map, so only `map_records` and `each_record` give the order recorded.
 pub type Ledger {
   records: Map<Text, Entry>,
   order: Order,
@@ -113,6 +113,7 @@ pub fn Ledger.erase(edit self, id: Str) fails Problem {
   post(edit @balances, @records.value_at(position), times: -1)
   @records.swap_remove(id)
   @order.swap_remove(position)
+  proof ids_after_removal((old @order).listed(), (old @records).keys(), @records.keys(), position)
 
   // Compacting goes through all that's left, so it waits until as much has been erased.
   if @erased_since_compacting < @records.size + @balances.size() {
@@ -134,16 +135,27 @@ fn Ledger.compact(edit self) {
 
 // Returns the ids in the order that they were recorded. A corrected record keeps its place.
 pub fn Ledger.ids(self) -> List<Text> {
+  claim result == ids_at(@order.listed(), @records.keys())
   claim result.all_distinct(id => id)
   claim every id: Text { result.has(id) == (@get(id) is not none) }
 
-  positions = @order.positions()
-  ids: List<Text> = positions.map(at => @records.key_at(at))
+  ids = @map_records((id, _) => copy id)
   prove every id: Text {
-    if @records.position(id) is some(at) { positions.has(at) and ids.has(id) }
+    if @records.position(id) is some(at) { @order.listed().has(at) and ids.has(id) }
   }
 
   ids
+}
+
+// Returns what `f` makes of each record's id and entry, in the order recorded. This and the next
+// take a closure, since making a list of the records first would slow their callers down.
+fn Ledger.map_records<T>(self, f: fn(Str, Entry) -> T) -> List<T> {
+  @order.positions().map(at => f(@records.key_at(at), @records.value_at(at)))
+}
+
+// Gives `visit` each record's number, id and entry, in the order recorded.
+fn Ledger.each_record<E>(self, visit: fn(Int, Str, Entry) fails E) fails E {
+  for done, at in @order.positions() { visit(done, @records.key_at(at), @records.value_at(at)) }
 }
 
 pub fn Ledger.get(self, id: Str) -> Entry? { @records.get(id) }
@@ -187,6 +199,11 @@ pub fn Ledger.standings(self) -> List<Standing> {
   }
 
   standings
+}
+
+// The Map's keys at these positions.
+spec fn ids_at(positions: [Int], keys: [Text]) -> [Text] {
+  positions.map(at => keys.get(at) else "")
 }
 
 // How many parts a turn is cut into.

@@ -48,12 +48,15 @@ pub fn Ledger.rename(edit self, wrong: Str, right: Str) -> List<Text> fails Prob
   ids = @ids_holding(wrong)
   if ids.is_empty() { fail :no_such_name(wrong) }
   if wrong == right { return [] }
-  for at in @order.positions() {
-    entry = @records.value_at(at)
-    if takes_part(entry, wrong) and takes_part(entry, right) {
-      fail :would_be_listed_twice(right, @records.key_at(at))
+  @each_record((done, id, entry) => {
+    invariant every at in @order.listed()[..done] {
+      not involves_both(@records.value_at(at), wrong, right)
     }
-  }
+
+    if takes_part(entry, wrong) and takes_part(entry, right) {
+      fail Problem.would_be_listed_twice(right, id)
+    }
+  })
 
   rename_in(edit @records, wrong, right)
   proof history_merges(before.values(), @records.values(), wrong, right, (old self).scale())
@@ -68,11 +71,11 @@ fn Ledger.ids_holding(self, name: Str) -> List<Text> {
 
   spec all = @ids()
   var ids = List<Text>()
-  for done, at in @order.positions() {
-    invariant ids == all[..done].filter(id => @get(id) is some(entry) and mentions(entry, name))
+  @each_record((done, id, entry) => {
+    invariant ids == all[..done].filter(other => @get(other) is some(held) and mentions(held, name))
 
-    if holds(@records.value_at(at), name) { ids.push(@records.key_at(at)) }
-  }
+    if holds(entry, name) { ids.push(id) }
+  })
 
   ids
 }

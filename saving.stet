@@ -25,8 +25,7 @@ pub Ledger is StandIn {
     claim @has_just(result)
 
     // allow(slow-guard): checking an entry takes no longer than writing it.
-    @order.positions()
-      .map(at => SavedRecord { id: @records.key_at(at), entry: @records.value_at(at) })
+    @map_records((id, entry) => SavedRecord { id, entry })
   }
 
   fn from_stand_in(take records: List<SavedRecord>) -> Ledger? {
