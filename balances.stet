@@ -1,5 +1,7 @@
 // Everyone's running total, kept over one shared denominator so that adding to it needs no gcd.
 
+part proofs/balances
+
 import big { Integer }
 import ./fraction { Fraction, divide_exactly, ratio }
 
@@ -205,14 +207,3 @@ spec fn has_no_zeros(parts: Map<Text, Integer>) -> Bool {
 }
 
 spec fn total(parts: Map<Text, Integer>) -> Int { parts.values().sum(balance => balance.value()) }
-
-proof fn scaled_total(scaled: [Integer], plain: [Integer], factor: Int) {
-  require scaled.size == plain.size
-  require every i, balance in scaled { balance.value() == plain[i].value() * factor }
-
-  claim scaled.sum(balance => balance.value()) == plain.sum(balance => balance.value()) * factor
-
-  if scaled.size > 0 {
-    scaled_total(scaled[..scaled.size - 1], plain[..plain.size - 1], factor)
-  }
-}

@@ -82,9 +82,3 @@ spec fn is_driving_problem(problem: Problem, cars: [Car], servers: [Text]) -> Bo
     else => false
   }
 }
-
-proof fn seats_add_up(cars: [Car], name: Text) {
-  claim cars.flat_map(car => [car.driver] + car.riders).count_of(name) == times_seated(cars, name)
-
-  if cars.size > 0 { seats_add_up(cars[..cars.size - 1], name) }
-}

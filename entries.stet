@@ -1,6 +1,6 @@
 // What a caller records, and the reasons why a call may be refused.
 
-part cars
+part cars, proofs/cars
 
 import json { Json }
 import ./fraction { Fraction }

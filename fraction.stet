@@ -1,6 +1,8 @@
 // Exact fractions of any size. A group whose size varies from 1 to 43 already needs a denominator
 // that doesn't fit in an Int.
 
+part proofs/fraction
+
 import big { Integer, is_rounded_quotient }
 import system
 
@@ -113,11 +115,4 @@ pub spec fn Fraction.in_parts(self, scale: Int) -> Int {
 // Whether this fraction has the same value as numerator/denominator.
 pub spec fn Fraction.is_ratio(self, numerator: Int, denominator: Int) -> Bool {
   @numerator.value() * denominator == numerator * @denominator.value()
-}
-
-// Fractions that stand for equal ratios are equal.
-pub proof fn equal_ratios(x: Fraction, a: Int, b: Int, y: Fraction, c: Int, d: Int) {
-  require b > 0, d > 0, x.is_ratio(a, b), y.is_ratio(c, d), a * d == c * b
-
-  claim x.is_ratio(y.numerator.value(), y.denominator.value())
 }

@@ -213,15 +213,3 @@ pub spec fn Ledger.scale(self) -> Int { @balances.scale.value() }
 pub spec fn Ledger.earned(self, name: Text) -> Int {
   total_effect(@records.values(), name, @scale())
 }
-
-// However two ledgers came by their records, and in whatever order, the same records give the same
-// standings.
-pub proof fn standings_follow_from_records(a: Ledger, b: Ledger, name: Text) {
-  require every id: Text { a.get(id) == b.get(id) }
-
-  claim a.earned(name) * b.scale() == b.earned(name) * a.scale()
-
-  permutation_of_equal_maps(a.records, b.records)
-  permutation_sum(a.records.values(), b.records.values(), entry => effect(entry, name, a.scale()))
-  same_value(b.records.values(), name, a.scale(), b.scale())
-}

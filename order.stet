@@ -1,6 +1,8 @@
 // The order in which a Map's entries were added. A Map only keeps that itself until a
 // `swap_remove`, which moves its last entry into the place of the one that's removed.
 
+part proofs/order
+
 // `slots` has each entry's position in the Map, from the oldest. An entry that's removed leaves a
 // gap there, so that the others needn't move. `slot_of` leads from a position back to its slot.
 pub type Order { slots: List<Int?>, slot_of: List<Int> }
@@ -93,39 +95,4 @@ spec fn are_linked(slots: [Int?], slot_of: [Int]) -> Bool {
     and every at, slot in slots {
       if slot is some(position) { 0 <= position < slot_of.size and slot_of[position] == at }
     }
-}
-
-proof fn none_twice(slots: [Int?]) {
-  require every i in 0..slots.size {
-    every j in 0..i { slots[i] is none or slots[i] != slots[j] }
-  }
-
-  claim filled(slots).all_distinct(position => position)
-
-  if slots.size > 0 { none_twice(slots[..slots.size - 1]) }
-}
-
-proof fn without_gaps(slots: [Int?]) {
-  claim filled(slots.filter(slot => slot is not none)) == filled(slots)
-
-  if slots.size > 0 { without_gaps(slots[..slots.size - 1]) }
-}
-
-proof fn slots_after_removal(before: [Int?], after: [Int?], removed: Int, last: Int) {
-  require after.size == before.size
-  require every at, slot in before {
-    if slot == removed {
-      after[at] is none
-    } else if slot == last {
-      after[at] == removed
-    } else {
-      after[at] == slot
-    }
-  }
-
-  claim filled(after) == after_removal(filled(before), removed, last)
-
-  if before.size > 0 {
-    slots_after_removal(before[..before.size - 1], after[..after.size - 1], removed, last)
-  }
 }

@@ -1,5 +1,7 @@
 // Which car each rider takes.
 
+part proofs/seating
+
 import ./entries { Attendee, Car, times_seated }
 import ./serving { capacity_of, carries, total_capacity }
 
@@ -156,19 +158,5 @@ spec fn are_openings(open: [Opening], people: [Int], capacities: [Int], end: Int
     open.count_of(opening) == Int(
       0 <= opening.car < end and opening.people == people[opening.car] < capacities[opening.car]
     )
-  }
-}
-
-// If there are fewer people than seats, this car has a free one.
-spec fn free_car(people: [Int], capacities: [Int]) -> Int {
-  claim if people.size == capacities.size and people.sum() < capacities.sum() {
-    0 <= result < people.size and people[result] < capacities[result]
-  }
-
-  last = min(people.size, capacities.size) - 1
-  if last < 0 or people[last] < capacities[last] {
-    last
-  } else {
-    free_car(people[..last], capacities[..last])
   }
 }

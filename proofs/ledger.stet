@@ -19,3 +19,15 @@ proof fn ids_after_removal(positions: [Int], before: [Text], after: [Text], remo
     ids_after_removal(positions[..positions.size - 1], before, after, removed)
   }
 }
+
+// However two ledgers came by their records, and in whatever order, the same records give the same
+// standings.
+pub proof fn standings_follow_from_records(a: Ledger, b: Ledger, name: Text) {
+  require every id: Text { a.get(id) == b.get(id) }
+
+  claim a.earned(name) * b.scale() == b.earned(name) * a.scale()
+
+  permutation_of_equal_maps(a.records, b.records)
+  permutation_sum(a.records.values(), b.records.values(), entry => effect(entry, name, a.scale()))
+  same_value(b.records.values(), name, a.scale(), b.scale())
+}
