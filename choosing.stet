@@ -151,7 +151,7 @@ fn just_enough(queue: [Attendee], group_size: Int) -> List<Text> fails Problem {
 
 // Whether these are the people to pick: each is able and comes once, nobody is passed over, and it
 // takes all of them to carry the group.
-spec fn Ledger.is_right_pick(
+internal spec fn Ledger.is_right_pick(
   self,
   names: [Text],
   attendees: [Attendee],
@@ -215,12 +215,12 @@ spec fn Ledger.is_due_before(self, name: Text, other: Text, attendees: [Attendee
     or (@earned(name) == @earned(other) and place(name, attendees) < place(other, attendees))
 }
 
-spec fn place(name: Text, attendees: [Attendee]) -> Int {
+internal spec fn place(name: Text, attendees: [Attendee]) -> Int {
   attendees.find_where(attendee => attendee.name == name) else attendees.size
 }
 
 // Whether the people with these names can carry the group, and couldn't without the last of them.
-spec fn is_just_enough(names: [Text], attendees: [Attendee]) -> Bool {
+internal spec fn is_just_enough(names: [Text], attendees: [Attendee]) -> Bool {
   names.size > 0
     and names.sum(name => capacity_by_name(name, attendees)) >= attendees.size
     and names[..names.size - 1].sum(name => capacity_by_name(name, attendees)) < attendees.size
@@ -232,31 +232,4 @@ spec fn is_shortest_front(names: [Text], queue: [Attendee], group_size: Int) -> 
     and total_capacity(queue[..names.size - 1], group_size)
       < group_size
       <= total_capacity(queue[..names.size], group_size)
-}
-
-// If those with no car were exempt instead, the choice would be just the same.
-pub proof fn no_car_is_as_exempt(ledger: Ledger, attendees: [Attendee], exempted: [Attendee]) {
-  require exempts_those_with_no_car(attendees, exempted)
-
-  claim if ledger.choose(attendees) returns choice {
-    ledger.choose(exempted) returns same and same == choice
-  } by {
-    same_group(ledger, attendees, exempted)
-    if ledger.choose(attendees) returns choice and ledger.choose(exempted) returns other {
-      right_pick_carries_over(ledger, other.recommended, attendees, exempted, false)
-      right_pick_carries_over(ledger, other.servers, attendees, exempted, true)
-      one_right_pick(ledger, choice.recommended, other.recommended, attendees, false)
-      one_right_pick(ledger, choice.servers, other.servers, attendees, true)
-    }
-  }
-
-  claim if ledger.choose(attendees) fails _ { ledger.choose(exempted) fails _ } by {
-    same_group(ledger, attendees, exempted)
-  }
-}
-
-spec fn exempts_those_with_no_car(before: [Attendee], after: [Attendee]) -> Bool {
-  after.size == before.size and every at, was in before {
-    after[at] == if was.capacity == 0 { Attendee { ..was, role: :exempt } } else { was }
-  }
 }

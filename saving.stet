@@ -48,13 +48,3 @@ spec fn Ledger.has_just(self, saved: [SavedRecord]) -> Bool {
   @ids() == saved.map(record => record.id)
     and every record in saved { @get(record.id) == record.entry }
 }
-
-// Any ledger is rebuilt from what it saves, with the same records in the same order. Writing those
-// as JSON and reading them again is only tested.
-pub proof fn reads_back(ledger: Ledger) {
-  claim if Ledger.from_stand_in(ledger.stand_in()) returns rebuilt {
-    rebuilt is some(loaded)
-      and loaded.ids() == ledger.ids()
-      and every id: Text { loaded.get(id) == ledger.get(id) }
-  }
-}

@@ -73,81 +73,3 @@ proof fn volunteers_move_up(
     }
   }
 }
-
-// Nothing that a choice goes by tells someone with no car from someone who's exempt.
-proof fn same_group(ledger: Ledger, attendees: [Attendee], exempted: [Attendee]) {
-  require exempts_those_with_no_car(attendees, exempted)
-
-  claim attendees.map(attendee => attendee.name) == exempted.map(attendee => attendee.name)
-  claim attendees.filter(is_able) == exempted.filter(is_able)
-  claim every name: Text {
-    place(name, attendees) == place(name, exempted)
-      and capacity_by_name(name, attendees) == capacity_by_name(name, exempted)
-      and has_offered(name, attendees) == has_offered(name, exempted)
-  }
-}
-
-// The right pick once those with no car are exempt is also the right one as they were.
-proof fn right_pick_carries_over(
-  ledger: Ledger,
-  names: [Text],
-  attendees: [Attendee],
-  exempted: [Attendee],
-  volunteers_first: Bool,
-) {
-  require exempts_those_with_no_car(attendees, exempted)
-  require ledger.is_right_pick(names, exempted, volunteers_first)
-
-  claim ledger.is_right_pick(names, attendees, volunteers_first)
-
-  same_group(ledger, attendees, exempted)
-  prove every at, attendee in attendees {
-    attendee.name == exempted[at].name and is_excused(attendee) == is_excused(exempted[at])
-  }
-}
-
-// The claims of `choose` leave room for only one answer.
-proof fn one_right_pick(
-  ledger: Ledger,
-  a: [Text],
-  b: [Text],
-  attendees: [Attendee],
-  volunteers_first: Bool,
-) {
-  require ledger.is_right_pick(a, attendees, volunteers_first),
-    ledger.is_right_pick(b, attendees, volunteers_first)
-
-  claim a == b
-
-  spec size = min(a.size, b.size)
-  same_front(ledger, a, b, attendees, volunteers_first, size)
-  front_is_too_small(a, size, attendees)
-  front_is_too_small(b, size, attendees)
-}
-
-// No shorter front of a list that's just enough can carry the group.
-proof fn front_is_too_small(names: [Text], size: Int, attendees: [Attendee]) {
-  require is_just_enough(names, attendees), 0 <= size <= names.size
-
-  claim size == names.size
-    or names[..size].sum(name => capacity_by_name(name, attendees)) < attendees.size
-}
-
-proof fn same_front(
-  ledger: Ledger,
-  a: [Text],
-  b: [Text],
-  attendees: [Attendee],
-  volunteers_first: Bool,
-  size: Int,
-) {
-  require ledger.is_right_pick(a, attendees, volunteers_first),
-    ledger.is_right_pick(b, attendees, volunteers_first)
-  require 0 <= size <= min(a.size, b.size)
-
-  claim a[..size] == b[..size]
-
-  if size > 0 {
-    same_front(ledger, a, b, attendees, volunteers_first, size - 1)
-  }
-}

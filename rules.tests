@@ -11,27 +11,39 @@ fn monday() -> Ledger {
   ledger
 }
 
-expect record_occasion(monday(), "tue", trip("Ann Bob", "Bob"), "Cy") == 0
-expect record_occasion(monday(), "tue", trip("Ann Bob", "Bob"), "Bob") == 1
+test "an occasion moves someone who attends, and not someone who misses it" {
+  attendees: List<Attendee> = [Attendee { name: "Ann" }, Attendee { name: "Bob" }]
+  tuesday = Occasion { attendees, servers: ["Bob"] }
+  expect absence_changes_nothing(monday(), "tue", tuesday, "Cy")
+    == (Fraction(-1, 3), Fraction(-1, 3))
+  expect absence_changes_nothing(monday(), "tue", tuesday, "Bob")
+    == (Fraction(-1, 3), Fraction(1, 6))
+}
 
 test "a record can be corrected after a later one" {
   later: List<(Text, Entry)> = [("wed", trip("Bob Cy", "Cy"))]
-  expect correct_later(monday(), "tue", trip("Ann Cy", "Cy"), trip("Ann Bob", "Bob"), later, "Cy")
-    == 0
+  expect correction_leaves_no_trace(
+    monday(),
+    "tue",
+    trip("Ann Cy", "Cy"),
+    trip("Ann Bob", "Bob"),
+    later,
+    "Cy",
+  ) == 0
 }
 
 test "a record can be erased after a later one" {
   later: List<(Text, Entry)> = [("wed", trip("Bob Cy", "Cy"))]
-  (erased, spotless) = erase_later(monday(), "tue", trip("Ann Cy", "Cy"), later)
+  (erased, spotless) = erasure_leaves_no_trace(monday(), "tue", trip("Ann Cy", "Cy"), later)
   expect erased.ids() == ["mon", "wed"] and erased.standings() == spotless.standings()
 }
 
 test "a plan can be recorded, and so can cars that are written by hand" {
   attendees: List<Attendee> = [Attendee { name: "Ann" }, Attendee { name: "Bob" }]
   var ledger = monday()
-  expect record_plan(edit ledger, "tue", attendees, 2)
+  expect plan_can_be_recorded(edit ledger, "tue", attendees, 2)
   expect ledger.standing("Bob") == Fraction(2, 3)
-  record_cars(edit ledger, "wed", Occasion {
+  each_rider_is_one_share(edit ledger, "wed", Occasion {
     attendees,
     cars: [Car { driver: "Ann", riders: ["Bob"] }],
   })
@@ -41,5 +53,7 @@ test "a plan can be recorded, and so can cars that are written by hand" {
 
 test "anyone can leave" {
   var ledger = monday()
-  expect leave(edit ledger, each("Ann", "Bob", "Stranger"), ["first", "second"]) == Fraction(0)
+  expect settlement_evens_the_leaver(edit ledger, each("Ann", "Bob", "Stranger"), [
+    "first", "second",
+  ]) == Fraction(0)
 }
