@@ -1,15 +1,12 @@
-fn occasion(names: [Str], servers: [Str], burden: Int = 1) -> Entry {
-  attendees = names.map(name => Attendee { name })
-  :occasion(Occasion { attendees, servers: servers.map(name => "{name}"), burden })
-}
+import ./tests/helpers { occasion }
 
-expect occasion(["Ann", "Bob", "Ann"], ["Bob"]).check() fails :listed_twice("Ann")
-expect occasion(["Ann", "Bob"], ["Bob", "Bob"]).check() fails :listed_twice("Bob")
-expect occasion(["Ann"], []).check() fails :nobody_served
-expect occasion([], []).check() fails :nobody_served
-expect occasion(["Ann"], ["Ann", "Cy"]).check() fails :absent_server("Cy")
-expect occasion(["Ann"], ["ann"]).check() fails :absent_server("ann")
-expect occasion(["Ann"], ["Ann"], -1).check() fails :negative_burden
+expect occasion("Ann Bob Ann", "Bob").check() fails :listed_twice("Ann")
+expect occasion("Ann Bob", "Bob Bob").check() fails :listed_twice("Bob")
+expect occasion("Ann", "").check() fails :nobody_served
+expect occasion("", "").check() fails :nobody_served
+expect occasion("Ann", "Ann Cy").check() fails :absent_server("Cy")
+expect occasion("Ann", "ann").check() fails :absent_server("ann")
+expect occasion("Ann", "Ann", -1).check() fails :negative_burden
 
 expect "{Problem.listed_twice("Cy")}" == "Cy is listed twice"
 expect "{Problem.nobody_served}" == "nobody is listed as having served"
@@ -36,7 +33,7 @@ expect "{Problem.too_little_room(3)}"
   == "there's no room for 3 people, even if everyone able serves"
 
 test "any burden from zero up can be recorded" {
-  occasion(["Ann", "Bob"], ["Bob"], each(0, 1, Int.max_value())).check()
+  occasion("Ann Bob", "Bob", each(0, 1, Int.max_value())).check()
 }
 
 test "someone who was exempt may have served after all" {

@@ -53,7 +53,7 @@ test "the drivers may be listed as the servers, in any order, or left out" {
 }
 
 // Returns why an entry is refused, which is the same for a new record and a correction.
-fn refusal(entry: Entry) -> Problem? {
+fn record_refusal(entry: Entry) -> Problem? {
   var ledger = sample()
   ledger.record("thu", entry) catch problem {
     expect ledger.correct("mon", entry) fails same and same == problem
@@ -65,30 +65,30 @@ fn refusal(entry: Entry) -> Problem? {
 }
 
 test "cars are refused unless they seat each attendee once, and nobody else" {
-  expect refusal(trip("Ann Bob Cy", "Ann Bob")) == :no_seat("Cy")
+  expect record_refusal(trip("Ann Bob Cy", "Ann Bob")) == :no_seat("Cy")
 
   twice =
     each("Ann Cy, Bob Cy", "Ann Bob Cy Cy", "Cy Ann Bob Cy", "Cy Ann, Cy Bob", "Ann Cy, Cy Bob")
-  expect refusal(trip("Ann Bob Cy", twice)) == :two_seats("Cy")
+  expect record_refusal(trip("Ann Bob Cy", twice)) == :two_seats("Cy")
 
   stranger = each("Ann Bob Cy Zed", "Zed Ann Bob Cy", "Ann Bob Cy, Zed")
-  expect refusal(trip("Ann Bob Cy", stranger)) == :absent_in_car("Zed")
+  expect record_refusal(trip("Ann Bob Cy", stranger)) == :absent_in_car("Zed")
 }
 
 test "servers that differ from the drivers are refused" {
   cars = "Ann Cy, Bob"
-  expect refusal(trip("Ann Bob Cy", cars, served: "Ann")) == :unlisted_driver("Bob")
-  expect refusal(trip("Ann Bob Cy", cars, served: "Ann Bob Cy")) == :server_without_car("Cy")
-  expect refusal(trip("Ann Bob Cy", cars, served: "Ann Zed")) == :server_without_car("Zed")
-  expect refusal(trip("Ann Bob Cy", cars, served: "Ann Bob Ann")) == :listed_twice("Ann")
+  expect record_refusal(trip("Ann Bob Cy", cars, served: "Ann")) == :unlisted_driver("Bob")
+  expect record_refusal(trip("Ann Bob Cy", cars, served: "Ann Bob Cy")) == :server_without_car("Cy")
+  expect record_refusal(trip("Ann Bob Cy", cars, served: "Ann Zed")) == :server_without_car("Zed")
+  expect record_refusal(trip("Ann Bob Cy", cars, served: "Ann Bob Ann")) == :listed_twice("Ann")
 }
 
 test "an empty list of cars seats nobody" {
-  expect refusal(:occasion(Occasion { attendees: group("Ann"), servers: ["Ann"], cars: [] }))
+  expect record_refusal(:occasion(Occasion { attendees: group("Ann"), servers: ["Ann"], cars: [] }))
     == :no_seat("Ann")
-  expect refusal(:occasion(Occasion { attendees: [], cars: [] })) == :nobody_served
+  expect record_refusal(:occasion(Occasion { attendees: [], cars: [] })) == :nobody_served
 }
 
-expect refusal(:occasion(Occasion { attendees: group("Ann") })) == :nobody_served
-expect refusal(trip("Ann Bob Ann", "Ann Bob")) == :listed_twice("Ann")
-expect refusal(trip("Ann Bob", "Ann Bob", burden: -1)) == :negative_burden
+expect record_refusal(:occasion(Occasion { attendees: group("Ann") })) == :nobody_served
+expect record_refusal(trip("Ann Bob Ann", "Ann Bob")) == :listed_twice("Ann")
+expect record_refusal(trip("Ann Bob", "Ann Bob", burden: -1)) == :negative_burden

@@ -1,9 +1,15 @@
-import turns { Attendee, Car, Entry, Fraction, Ledger, Occasion, Payment }
+import turns { Attendee, Car, Entry, Fraction, Ledger, Occasion, Payment, Role }
+
+// The capacity is a plain Int, as it is when a member has just been asked for it.
+pub fn member(name: Str, capacity: Int, role: Role = :able, wish: Text? = none) -> Attendee {
+  Attendee { name, role, capacity, wish }
+}
 
 // These take names with spaces between them, as in "Ann Bob".
 
 pub fn group(names: Str) -> List<Attendee> { names.words().map(name => Attendee { name }) }
 
+// An occasion without cars.
 pub fn occasion(present: Str, served: Str, burden: Int = 1) -> Entry {
   servers = served.words().map(name => "{name}")
   :occasion(Occasion { attendees: group(present), servers, burden })
@@ -17,6 +23,7 @@ pub fn cars_of(text: Str) -> List<Car> {
   })
 }
 
+// An occasion with cars.
 pub fn trip(present: Str, cars: Str, served: Str = "", burden: Int = 1) -> Entry {
   servers = served.words().map(name => "{name}")
   :occasion(Occasion { attendees: group(present), servers, burden, cars: cars_of(cars) })

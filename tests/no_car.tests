@@ -1,11 +1,6 @@
 import json
-import turns { Attendee, Capacity, Choice, Ledger, Occasion, Plan, Role }
-import ./helpers { cars_of, group, table_of }
-
-// The seats are whatever number the member gave when they were asked.
-fn member(name: Str, seats: Int, role: Role = :able, wish: Text? = none) -> Attendee {
-  Attendee { name, role, capacity: seats, wish }
-}
+import turns { Attendee, Capacity, Choice, Ledger, Occasion, Plan }
+import ./helpers { cars_of, group, member, table_of }
 
 test "someone with no car rides, and is charged" {
   ann = if each(false, true) {

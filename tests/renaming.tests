@@ -9,7 +9,7 @@ fn misspelled_monday() -> Ledger {
 }
 
 // Returns why a rename is refused, having seen that it changed nothing.
-fn refusal(before: Ledger, wrong: Str, right: Str) -> Problem? {
+fn rename_refusal(before: Ledger, wrong: Str, right: Str) -> Problem? {
   var ledger = copy before
   _ = ledger.rename(wrong, right) catch problem {
     expect json.encode(ledger) == json.encode(before) and table_of(ledger) == table_of(before)
@@ -29,15 +29,15 @@ test "a new name takes over the old one's records and standing" {
 test "a rename isn't remembered, and needs a name that some record holds" {
   var ledger = misspelled_monday()
   _ = ledger.rename("Anne", "Ann")
-  expect refusal(ledger, "Anne", "Ann") == :no_such_name("Anne")
+  expect rename_refusal(ledger, "Anne", "Ann") == :no_such_name("Anne")
   expect ledger.rename("Bob", "Bob").is_empty()
-  expect refusal(ledger, "Zed", "Zed") == :no_such_name("Zed")
-  expect refusal(ledger, "mon", "tue") == :no_such_name("mon")
+  expect rename_refusal(ledger, "Zed", "Zed") == :no_such_name("Zed")
+  expect rename_refusal(ledger, "mon", "tue") == :no_such_name("mon")
   ledger.record("tue", occasion("Anne Bob", "Bob"))
   expect table_of(ledger) == "Anne -1/2, Cy -1/3, Bob 1/6, Ann 2/3"
 }
 
-expect refusal(Ledger.new(), "Anne", "Ann") == :no_such_name("Anne")
+expect rename_refusal(Ledger.new(), "Anne", "Ann") == :no_such_name("Anne")
 
 test "a split standing is joined, so that the right person is picked" {
   var ledger = Ledger.new()
@@ -127,9 +127,9 @@ test "a rename is refused whole, until no record has both names taking part" {
   var ledger = misspelled_monday()
   ledger.record("wed", both)
   ledger.record("thu", both)
-  expect refusal(ledger, "Anne", "Ann") == :would_be_listed_twice("Ann", "wed")
+  expect rename_refusal(ledger, "Anne", "Ann") == :would_be_listed_twice("Ann", "wed")
   ledger.correct("wed", occasion("Anne Bob", "Bob"))
-  expect refusal(ledger, "Anne", "Ann") == :would_be_listed_twice("Ann", "thu")
+  expect rename_refusal(ledger, "Anne", "Ann") == :would_be_listed_twice("Ann", "thu")
   ledger.erase("thu")
   expect ledger.rename("Anne", "Ann") == ["mon", "wed"]
   expect table_of(ledger) == "Cy -1/3, Ann 1/6, Bob 1/6"
@@ -142,6 +142,6 @@ test "a rename goes by the order recorded, whichever record has been erased" {
   mistake = each(days)
   ledger.erase(mistake)
   left = days.filter(day => day != mistake)
-  expect refusal(ledger, "Anne", "Bob") == :would_be_listed_twice("Bob", left[0])
+  expect rename_refusal(ledger, "Anne", "Bob") == :would_be_listed_twice("Bob", left[0])
   expect ledger.rename("Anne", "Ann") == left
 }

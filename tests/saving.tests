@@ -61,20 +61,20 @@ test "a ledger that's read back still refuses an id that's in use, and can be co
   expect table_of(ledger) == "Ann -5/6, Bob 5/6"
 }
 
-fn refusal(text: Str) -> Text {
+fn load_refusal(text: Str) -> Text {
   _ = json.decode_saved<Ledger>(text) catch e { return "{e}" }
   "accepted"
 }
 
-expect refusal("[{cash},{cash}]") == `must not have two records with the same id`
+expect load_refusal("[{cash},{cash}]") == `must not have two records with the same id`
 
-expect refusal("[{cash},{monday.replace(`["Ann"]`, `["Cy"]`)}]")
+expect load_refusal("[{cash},{monday.replace(`["Ann"]`, `["Cy"]`)}]")
   == `"[1]": must be an entry that could be recorded`
 
-expect refusal("[{cash.replace("1/3", "1/0")}]")
+expect load_refusal("[{cash.replace("1/3", "1/0")}]")
   == `"[0].entry.amount": must be a fraction, such as 2/3`
 
-expect refusal("[{monday.replace(":4", ":-1")}]")
+expect load_refusal("[{monday.replace(":4", ":-1")}]")
   == `"[0].entry.attendees[0].capacity": must be at least 0`
 
 fn saved_with_cars(cars: Str) -> Text {
@@ -98,7 +98,7 @@ test "a saved ledger is refused whole if someone has no seat, has two or wasn't 
     `{"driver":"Ann","riders":["Cy"]},{"driver":"Bob","riders":["Cy"]}`,
     `{"driver":"Ann","riders":["Bob","Cy","Zed"]}`,
   )
-  expect refusal("[{monday},{saved_with_cars(cars)}]")
+  expect load_refusal("[{monday},{saved_with_cars(cars)}]")
     == `"[1]": must be an entry that could be recorded`
 }
 

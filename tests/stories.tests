@@ -2,7 +2,7 @@
 
 import json
 import turns { Attendee, Choice, Fraction, Ledger, Occasion, Plan }
-import ./helpers { cars_of, group, occasion, payment, suggestion, table_of }
+import ./helpers { cars_of, group, member, occasion, payment, suggestion, table_of }
 
 test "an occasion can be corrected to a payment, and back again" {
   monday = occasion("Ann Bob Cy", "Ann", burden: 3)
@@ -45,7 +45,7 @@ test "a settlement between two spellings stops a rename, and renaming back doesn
   expect table_of(ledger) == ""
 }
 
-fn regulars() -> List<Attendee> { [Attendee { name: "Ann", capacity: 0 }] + group("Bob Cy") }
+fn regulars() -> List<Attendee> { [member("Ann", 0)] + group("Bob Cy") }
 
 // Has whoever is chosen serve on each of these days, and returns their names.
 fn serve_as_chosen(edit ledger: Ledger, days: [Int], attendees: [Attendee], burden: Int) -> Text {
@@ -75,11 +75,11 @@ test "a newcomer is picked days running, unless whoever never serves has settled
 }
 
 test "an offer from someone with no car doesn't count, and another volunteer is spared" {
-  attendees: List<Attendee> = [
-    Attendee { name: "Ann", capacity: 0, role: :volunteer },
-    Attendee { name: "Bob", capacity: 1, role: :volunteer },
-    Attendee { name: "Cy", capacity: 4, role: :volunteer },
-    Attendee { name: "Di", capacity: 4 },
+  attendees = [
+    member("Ann", 0, :volunteer),
+    member("Bob", 1, :volunteer),
+    member("Cy", 4, :volunteer),
+    member("Di", 4),
   ]
 
   expect Ledger.new().choose(attendees)
