@@ -4,23 +4,7 @@
 import json
 import random
 import turns { Attendee, Entry, Fraction, Ledger, Occasion, Payment }
-
-data Wrong { what: Text }
-
-fn confirm(holds: Bool, what: Str) {
-  if not holds { fail Wrong { what } }
-}
-
-// Takes each step in turn, and gives up once they've taken more than a few seconds.
-fn run_quickly<E>(title: Str, steps: Size, step: fn(Int) fails E) fails E | Wrong {
-  start = Clock.monotonic()
-  for n in 0..steps {
-    step(n)
-    if Clock.monotonic() - start > 5s { fail Wrong { what: "{title}: too slow, at step {n}" } }
-  }
-
-  Console.print("{title}: {Clock.monotonic() - start}")
-}
+import ./checks { confirm, table_of, time_steps }
 
 // Ann serves on the even days, and Bob on the odd ones.
 fn day(n: Int) -> Entry {
@@ -34,13 +18,9 @@ fn ledger_of(days: [Int]) -> Ledger {
   ledger
 }
 
-fn table_of(ledger: Ledger) -> Text {
-  ledger.standings().map(standing => "{standing.name} {standing.turns}").join(", ")
-}
-
 fn erase_odd_days(title: Str, odd: [Int]) {
   var ledger = ledger_of(List.filled_by(100_000, n => n))
-  run_quickly(title, odd.size, at => ledger.erase("d{odd[at]}"))
+  time_steps(title, odd.size, at => ledger.erase("d{odd[at]}"))
 
   even = List.filled_by(50_000, n => n * 2)
   confirm(table_of(ledger) == "Bob -50000, Ann 50000", "only the even days count")
@@ -58,14 +38,14 @@ fn erase_odd_days(title: Str, odd: [Int]) {
 }
 
 // No two of these have the same denominator.
-fn odd_payment(n: Int) -> Entry {
+fn unlike_payment(n: Int) -> Entry {
   :payment(Payment { payer: "Bob", payee: "Ann", amount: Fraction(1, 1_000_000_000 + n) })
 }
 
 fn record_and_erase(title: Str, mistake: fn(Int) -> Entry) {
   var ledger = Ledger.new()
   ledger.record("keep", day(0))
-  run_quickly(title, 200_000, n => {
+  time_steps(title, 200_000, n => {
     ledger.record("d{n}", mistake(n))
     ledger.erase("d{n}")
     confirm(ledger.ids() == ["keep"], "only one record is left")
@@ -81,7 +61,7 @@ fn erase_beside_a_crowd() {
   var ledger = Ledger.new()
   ledger.record("keep", :occasion(Occasion { attendees: crowd, servers: ["p0"] }))
   standings = ledger.standings()
-  run_quickly("beside a crowd", 250_000, n => {
+  time_steps("beside a crowd", 250_000, n => {
     ledger.record("d{n}", :occasion(Occasion { attendees: crowd[..3], servers: ["p1"] }))
     ledger.erase("d{n}")
     confirm(ledger.ids() == ["keep"], "only the crowd's record is left")
@@ -103,16 +83,16 @@ fn erase_at_random(seed: Size) {
   queue = stretches.flat_map(stretch => stretch)
   again = queue.filter(_ => rng.below(3) == 0)
   reused = Set.of(again)
-  run_quickly("order {seed}", queue.size, at => {
+  time_steps("order {seed}", queue.size, at => {
     ledger.erase("d{queue[at]}")
     if reused.has(queue[at]) { ledger.record("d{queue[at]}", day(queue[at])) }
   })
 
   confirm(json.encode(ledger) == json.encode(ledger_of(again)), "the reused ids are in their order")
-  run_quickly("then all but one", again.size - 1, at => ledger.erase("d{again[at + 1]}"))
+  time_steps("then all but one", again.size - 1, at => ledger.erase("d{again[at + 1]}"))
 
   saved = json.encode(ledger_of(again[..1]))
-  run_quickly("then read and copy", 100_000, _ => {
+  time_steps("then read and copy", 100_000, _ => {
     var other = copy ledger
     confirm(other.rename("Bob", "Rob") == ledger.ids(), "the last record is renamed")
     confirm(json.encode(ledger) == saved, "only the last record is saved")
@@ -126,7 +106,7 @@ fn main() {
   rng.shuffle(edit odd)
   erase_odd_days("shuffled", odd)
   record_and_erase("one occasion after another", day)
-  record_and_erase("one payment after another", odd_payment)
+  record_and_erase("one payment after another", unlike_payment)
   erase_beside_a_crowd()
   for seed in 0..6 { erase_at_random(seed) }
 }

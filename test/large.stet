@@ -3,26 +3,21 @@
 import json
 import random
 import turns { Attendee, Car, Fraction, Ledger, Occasion }
+import ./checks { confirm, table_of, time_call, time_steps }
 
-data Wrong { what: Text }
-
-fn confirm(holds: Bool, what: Str) {
-  if not holds { fail Wrong { what } }
-}
-
-fn run(people: Size, days: Size) {
-  start = Clock.monotonic()
+// Follows the choices through a history with varying turnout, corrects its start and has someone
+// leave. The standings then still add up to zero, and read back the same.
+fn stay_exact_over_history(people: Size, days: Size) {
   everyone = List.filled_by(people, n => Attendee { name: "p{n}", capacity: 1 + n % 6 })
   var ledger = Ledger.new(), rng = random.new(7)
-  for day in 0..days {
+  time_steps("choosing and recording {days} days for {people} people", days, day => {
     turnout = rng.below(100)
     attendees = everyone.filter(_ => rng.below(100) <= turnout)
-    if attendees.is_empty() { continue }
+    if attendees.is_empty() { return }
     servers = ledger.choose(attendees).servers
     ledger.record("{day}", :occasion(Occasion { attendees, servers, burden: servers.size }))
-  }
+  }, limit: 30s)
 
-  recorded = Clock.monotonic()
   for id in ledger.ids().first_items(100) {
     ledger.correct(id, :occasion(Occasion { attendees: everyone, servers: ["p0"] }))
   }
@@ -35,39 +30,30 @@ fn run(people: Size, days: Size) {
   for standing in standings { sum = sum.add(standing.turns) }
   confirm(sum == Fraction(0), "the standings add up to zero")
   confirm(json.decode_saved<Ledger>(json.encode(ledger)).standings() == standings, "it reads back")
-
-  Console.print(
-    "{people} people, {days} days: {recorded - start} to choose and record, {Clock.monotonic() - recorded} for the rest"
-  )
 }
 
 // Each guest rides once, settles and leaves. That takes well under a second, and would take over a
 // minute if each settlement went through everyone who came before.
-fn run_guests(guests: Size) {
-  start = Clock.monotonic()
+fn settle_guest_after_guest(guests: Size) {
   var ledger = Ledger.new()
-  for n in 0..guests {
+  time_steps("settling with {guests} guests", guests, n => {
     guest = "guest {n}"
     attendees: List<Attendee> = [Attendee { name: "host" }, Attendee { name: guest }]
     ledger.record("{guest} rides", :occasion(Occasion { attendees, servers: ["host"] }))
     for payment in ledger.settlement(guest) { ledger.record("{guest} pays", :payment(payment)) }
     confirm(ledger.standings().is_empty(), "everyone is even")
-    confirm(Clock.monotonic() - start < 30s, "guests who have left don't slow the ledger down")
-  }
-
-  Console.print("{guests} guests: {Clock.monotonic() - start}")
+  }, limit: 30s)
 }
 
 // Plans a day and records it, with a share of 1 each. That takes well under a second, and would
 // take billions of steps if each rider or server went through all of the cars.
 fn plan_day(title: Str, attendees: [Attendee]) -> List<Car> {
-  start = Clock.monotonic()
   var ledger = Ledger.new()
-  cars = ledger.plan(attendees).cars
-  ledger.record(title, :occasion(Occasion { attendees, cars, burden: attendees.size }))
-  elapsed = Clock.monotonic() - start
-  Console.print("{attendees.size} people, {title}: {elapsed} to plan and record")
-  confirm(elapsed < 5s, "planning and recording take a few seconds at most")
+  cars = time_call("planning and recording for {attendees.size} people, {title}", () => {
+    planned = ledger.plan(attendees).cars
+    ledger.record(title, :occasion(Occasion { attendees, cars: planned, burden: attendees.size }))
+    planned
+  })
 
   for car in cars {
     confirm(
@@ -82,7 +68,8 @@ fn plan_day(title: Str, attendees: [Attendee]) -> List<Car> {
   cars
 }
 
-fn run_plans() {
+// In a huge group, the cars still fill evenly, wishes go in order, and needless cars are spared.
+fn seat_large_groups() {
   everyone = List.filled_by(100_000, n => Attendee { name: "p{n}", capacity: 4 })
   cars = plan_day("four to a car", everyone)
   confirm(cars.size == 25_000 and cars.all(car => car.riders.size == 3), "each car is full")
@@ -102,12 +89,7 @@ fn run_plans() {
 // Renames someone to Ann. That takes well under a second, and would take billions of steps if each
 // changed record or attendee went through all of the others.
 fn rename_to_ann(edit ledger: Ledger, wrong: Str, title: Str) -> List<Text> {
-  start = Clock.monotonic()
-  ids = ledger.rename(wrong, "Ann")
-  elapsed = Clock.monotonic() - start
-  Console.print("{title}: {elapsed} to rename")
-  confirm(elapsed < 5s, "a rename takes a few seconds at most")
-  ids
+  time_call("renaming among {title}", () => ledger.rename(wrong, "Ann"))
 }
 
 fn rename_in_long_history() {
@@ -120,8 +102,7 @@ fn rename_in_long_history() {
 
   ids = rename_to_ann(edit ledger, "Anne", "100000 days")
   confirm(ids == List.filled_by(50_000, n => "d{n * 2}"), "the even days change")
-  standings = ledger.standings().map(standing => "{standing.name} {standing.turns}")
-  confirm(standings == ["Ann -100000", "Bob 100000"], "the two standings are joined")
+  confirm(table_of(ledger) == "Ann -100000, Bob 100000", "the two standings are joined")
 }
 
 fn rename_in_large_group() {
@@ -135,10 +116,10 @@ fn rename_in_large_group() {
 }
 
 fn main() {
-  run(people: 10, days: 100_000)
-  run(people: 1_000, days: 1_000)
-  run_guests(100_000)
-  run_plans()
+  stay_exact_over_history(people: 10, days: 100_000)
+  stay_exact_over_history(people: 1_000, days: 1_000)
+  settle_guest_after_guest(100_000)
+  seat_large_groups()
   rename_in_long_history()
   rename_in_large_group()
 }
