@@ -47,6 +47,14 @@ pub fn Ledger.plan(self, attendees: [Attendee]) -> Plan fails Problem {
   chosen = @choose(attendees).servers
   plan = plan_for(chosen, attendees)
   proof who_drives(plan, chosen)
+
+  // This spares the prover a long search.
+  prove every attendee in attendees {
+    not is_volunteer(attendee)
+      or (chosen.has(attendee.name) and not plan.spared.has(attendee.name))
+      or every name in chosen { has_offered(name, attendees) }
+  }
+
   plan
 }
 

@@ -77,8 +77,10 @@ pub proof fn no_car_is_as_exempt(ledger: Ledger, attendees: [Attendee], exempted
     same_group(ledger, attendees, exempted)
     if ledger.choose(attendees) returns choice and ledger.choose(exempted) returns other {
       right_pick_carries_over(ledger, other.recommended, attendees, exempted, false)
-      right_pick_carries_over(ledger, other.servers, attendees, exempted, true)
       one_right_pick(ledger, choice.recommended, other.recommended, attendees, false)
+
+      // The same two reasons hold for the servers.
+      right_pick_carries_over(ledger, other.servers, attendees, exempted, true)
       one_right_pick(ledger, choice.servers, other.servers, attendees, true)
     }
   }

@@ -51,12 +51,8 @@ proof fn volunteers_move_up(
 
   claim ledger.is_queue(moved, attendees, true)
   claim total_capacity(moved, attendees.size) == total_capacity(queue, attendees.size)
-  claim if attendees.all(attendee => not is_volunteer(attendee)) { moved == queue } by {
-    filter_none(queue, steps_in)
-    filter_all(queue, attendee => not steps_in(attendee))
-  }
+  claim if attendees.all(attendee => not is_volunteer(attendee)) { moved == queue }
 
-  filter_sum(queue, steps_in, attendee => capacity_of(attendee, attendees.size))
   prove every attendee in queue {
     has_offered(attendee.name, attendees) == is_volunteer(attendee)
   }
