@@ -1,6 +1,8 @@
 # Notes
 
 ## Rules that must always hold
+README.md has a table that [leads from each of these to its claims](README.md#where-each-rule-is-claimed).
+
 1. **Zero sum.** The standings add up to exactly zero.
 2. **Shares.** Everyone present is charged the same exact share, and those who served are credited with the whole burden. With cars, a driver gains exactly one share for each rider, and each rider loses exactly one, so driving only myself never changes my standing.
 3. **Absence.** Missing an occasion never changes my standing.
